@@ -1,0 +1,41 @@
+// Takes in letters from the mailroom.
+import json { Json }
+import time
+import ./letters { Body, Letter, Reference, Writer }
+import ./office { Office }
+import ./refusal { Refusal }
+import ./state { State }
+
+pub data Submission is Json {
+  reference: Reference,
+  writer: Writer,
+  text: Body,
+  received: time.Date?,  // This is today if it's left out.
+}
+
+// Stores a letter. Submitting the same one again changes nothing, so a client can safely retry.
+pub fn submit(
+  edit state: State,
+  submission: Submission,
+  office: Office,
+  today: time.Date,
+) -> Letter {
+  Submission { reference, writer, text, .. } = submission
+  if state.letters.get(reference) is some(known) {
+    is_repeat = known.writer == writer
+      and state.text(reference) == text
+      and (submission.received else known.received) == known.received
+    if not is_repeat { fail Refusal.reference_taken }
+    return known
+  }
+
+  // `today` is in UTC, so it may already be tomorrow at the office.
+  received = submission.received else today
+  if time.days_between(today, received) > 1 { fail Refusal.future_date }
+  due = received.plus_days(office.answer_days) else panic("the clock is far from the year 9999")
+
+  letter = Letter { writer, received, due }
+  state.letters.insert(reference, letter)
+  state.texts.insert(reference, text)
+  letter
+}

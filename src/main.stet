@@ -1,0 +1,40 @@
+// A work queue that bundles campaign letters. README.md describes its protocol.
+import cli
+import net
+import system
+import tasks
+import server/listener
+import server/saved_state
+import server/saved_state_disk
+import ./office { AnswerDays, Office }
+import ./state { database }
+import ./talk
+
+// A work queue that bundles campaign letters.
+data Options is cli.Cli {
+  listen: net.Address,           // where clients connect
+  data: cli.File?,               // the folder that holds the queue (data by default)
+  answer_days: AnswerDays = 30,  // how long after it was received a letter is due
+}
+
+fn run_listener(address: net.Address, office: Office) {
+  has_listened = listener.serve(
+    address.host,
+    address.port,
+    talk.options,
+    port => Console.line("listening on {address.line_with_port(port)}"),
+    connection => talk.handle_connection(edit connection, office),
+    talk.send_goodbye,
+  )
+  if not has_listened { tasks.quit(1) }
+}
+
+fn main() {
+  system.private_file_modes()  // so that this machine's other users can't read the letters
+  options = cli.read<Options>("letter-queue")
+  office = Office { answer_days: options.answer_days }
+  folder: Path = options.data?.path() else "data"
+  with saved_state.Store = saved_state_disk.open_in(database, folder) {
+    database.upkeep().run(() => run_listener(options.listen, office))
+  }
+}

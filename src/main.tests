@@ -1,0 +1,88 @@
+// These tests run the real main on a simulated network, disk and clock.
+import json
+import time
+import server/scenarios { power_loss, start, write_bytes }
+
+with scenarios
+
+fn with_server(scenario: fn()) {
+  scenarios.run(main, settings: ["--listen", "127.0.0.1:8090"], scenario)
+}
+
+// Sends a request on the named connection, which stays open, and returns the lines that come back.
+fn send(connection: Str, request: Str) -> Text {
+  write_bytes(connection, "{request}\n", 10s).bytes().utf8_lossy().trim_end()
+}
+
+// Returns a member of the first line's object, as JSON or as bare text. It's empty if there's none.
+fn member(response: Str, name: Str) -> Text {
+  document = json.parse(response.cut('\n').0) catch _ { return "" }
+  document.at(name).as_text() else document.at(name).json()
+}
+
+fn submit(reference: Str, text: Str, received: Str = "2020-03-01") -> Text {
+  request = json.object()
+    .put("op", "submit")
+    .put("reference", reference)
+    .put("writer", "{reference}@example.org")
+    .put("text", text)
+    .put("received", received)
+  send("mailroom", request.finish())
+}
+
+fn status(reference: Str) -> Text {
+  send("mailroom", json.object().put("op", "status").put("reference", reference).finish())
+}
+
+test "a letter is due 30 days after it was received, and survives a power failure" {
+  with_server(() => {
+    receipt = submit("ann", "Please fix the bridge.")
+    expect receipt == `{"reference":"ann","received":"2020-03-01","due":"2020-03-31"}`
+
+    power_loss()
+    start([])
+    scenarios.close("mailroom")
+    expect status("ann") == receipt
+    expect member(status("bo"), "error") == "unknown_letter"
+  })
+}
+
+test "a letter can be submitted again, but its reference can't be used for another" {
+  with_server(() => {
+    receipt = submit("ann", "Please fix the bridge.")
+    expect submit("ann", "Please fix the bridge.") == receipt
+    expect member(submit("ann", "Please fix the road."), "error") == "reference_taken"
+    expect member(submit("ann", "Please fix the bridge.", "2020-03-02"), "error")
+      == "reference_taken"
+    other_writer = `{"op":"submit","reference":"ann","writer":"bo","text":"Please fix the bridge."}`
+    expect member(send("mailroom", other_writer), "error") == "reference_taken"
+  })
+}
+
+test "a letter was received today unless it says otherwise, and never in the future" {
+  with_server(() => {
+    undated = `{"op":"submit","reference":"ann","writer":"ann","text":"Hello."}`
+    today = time.date(Clock.now())
+    expect member(send("mailroom", undated), "received") == "{today}"
+    expect member(submit("bo", "Hello.", "9999-12-31"), "error") == "future_date"
+    expect member(submit("bo", "Hello.", "0001-01-01"), "due") == "0001-01-31"
+  })
+}
+
+test "a bad line closes the connection, and the lines after it aren't run" {
+  with_server(() => {
+    bad = each(
+      "hello",
+      `{"op":"shred"}`,
+      `{"op":"status","reference":"a b"}`,
+      `{"op":"status","reference":"a","extra":1}`,
+      `{"op":"submit","reference":"a","writer":"a","text":" "}`,
+      "x".repeat(500_000),
+    )
+    next = `{"op":"submit","reference":"ann","writer":"ann","text":"Hello."}`
+    response = write_bytes("stranger", "{bad}\n{next}\n", 10s)
+    expect member(response.bytes().utf8_lossy(), "error") == "bad_request"
+    expect response.is_closed()
+    expect member(status("ann"), "error") == "unknown_letter"
+  })
+}

@@ -1,0 +1,82 @@
+// Handles one connection. A change is confirmed only once it's safely on disk.
+import error
+import json { Json }
+import net
+import tasks
+import time
+import server/listener { Connection }
+import server/rules
+import ./intake
+import ./office { Office }
+import ./protocol { Failure, Request }
+import ./refusal { Refusal }
+import ./state { database }
+
+// This leaves room for the longest text, even if JSON spends six bytes on each of its bytes.
+const max_line_size = 400 << 10
+
+pub const options: listener.Options = listener.Options {
+  idle_timeout: 30m,
+  request_read_timeout: 60s,
+  shutdown_timeout: 10s,
+  memory_per_connection: 2 * max_line_size,
+  limits: tasks.Limits { cpu: :per_slice(10s), memory: 256 << 20 },
+}
+
+pub fn handle_connection(edit connection: Connection, office: Office) {
+  loop {
+    connection.mark_idle()  // A shutdown doesn't wait for a connection that is between requests.
+    line = connection.read_line(max_line_size)
+
+    // The client may be speaking another protocol, so its later lines mustn't run as requests.
+    request = json.decode_strict<Request>(line) catch e {
+      return send_failure(edit connection, "bad_request", e.public_message())
+    }
+
+    respond(edit connection, request, office) catch e {
+      match e {
+        Refusal(refusal) => send_failure(edit connection, refusal.name, refusal.detail)
+        listener.EndReason(reason) => fail reason
+        error.Error(failure) => {
+          Log.line("the store failed: {failure}")
+          return send_failure(edit connection, "unavailable", "send the same request again later")
+        }
+      }
+    }
+  }
+}
+
+fn respond(edit connection: Connection, request: Request, office: Office) {
+  match request {
+    :submit(submission) => {
+      letter = database.change(rules.no_caller(), (state, tx) => {
+        intake.submit(edit state, submission, office, time.date(tx.now))
+      })
+
+      send(edit connection, protocol.status_of(submission.reference, letter))
+    }
+    :status(asked) => {
+      letter = database.state().letters.get(asked.reference) else fail Refusal.unknown_letter
+      send(edit connection, protocol.status_of(asked.reference, letter))
+    }
+  }
+}
+
+fn send<T: Json>(edit connection: Connection, value: T) { connection.send(to_line(value)) }
+
+fn send_failure(edit connection: Connection, code: Str, detail: Str) {
+  send(edit connection, Failure { error: code, detail })
+}
+
+fn to_line<T: Json>(value: T) -> Text { "{json.encode(value)}\n" }
+
+// The listener calls this whenever a connection ends, unless handle_connection returned normally.
+pub fn send_goodbye(socket: net.Conn, reason: listener.EndReason) {
+  failure = match reason {
+    :full => Failure { error: "unavailable", detail: "the server is full" }
+    :too_long => Failure { error: "bad_request", detail: "the line is too long" }
+    :draining | :idle | :stopped(_) | :closed | :aborted => return
+  }
+
+  _ = Net.write(socket, to_line(failure))
+}
