@@ -7,6 +7,7 @@ import server/listener
 import server/saved_state
 import server/saved_state_disk
 import ./office { AnswerDays, Office }
+import ./staff { Staff }
 import ./state { database }
 import ./talk
 
@@ -17,13 +18,13 @@ data Options is cli.Cli {
   answer_days: AnswerDays = 30,  // how long after it was received a letter is due
 }
 
-fn run_listener(address: net.Address, office: Office) {
+fn run_listener(address: net.Address, people: Staff, office: Office) {
   has_listened = listener.serve(
     address.host,
     address.port,
     talk.options,
     port => Console.line("listening on {address.line_with_port(port)}"),
-    connection => talk.handle_connection(edit connection, office),
+    connection => talk.handle_connection(edit connection, people, office),
     talk.send_goodbye,
   )
   if not has_listened { tasks.quit(1) }
@@ -33,8 +34,9 @@ fn main() {
   system.private_file_modes()  // so that this machine's other users can't read the letters
   options = cli.read<Options>("letter-queue")
   office = Office { answer_days: options.answer_days }
+  people = staff.from_env()
   folder: Path = options.data?.path() else "data"
   with saved_state.Store = saved_state_disk.open_in(database, folder) {
-    database.upkeep().run(() => run_listener(options.listen, office))
+    database.upkeep().run(() => run_listener(options.listen, people, office))
   }
 }

@@ -5,8 +5,40 @@ import server/scenarios { power_loss, start, write_bytes }
 
 with scenarios
 
+const roles: List<(Text, Text)> = [
+  ("mailroom", "mailroom"),
+  ("dana", "drafter"),
+  ("eli", "drafter"),
+]
+
 fn with_server(scenario: fn()) {
-  scenarios.run(main, settings: ["--listen", "127.0.0.1:8090"], scenario)
+  settings = [
+    "--listen",
+    "127.0.0.1:8090",
+    "MAILROOM_TOKENS=mailroom:the-token-of-mailroom",
+    "DRAFTER_TOKENS=dana:the-token-of-dana,eli:the-token-of-eli",
+  ]
+  scenarios.run(main, settings: settings, () => {
+    sign_in_all()
+    scenario()
+  })
+}
+
+// Opens a new connection for each member of the staff, under their name.
+fn sign_in_all() {
+  for (name, role) in roles {
+    expect member(send(name, sign_in_line(role, name)), "name") == name
+  }
+}
+
+// Replaces those connections, as the clients would after a restart.
+fn reconnect_all() {
+  for (name, _) in roles { scenarios.close(name) }
+  sign_in_all()
+}
+
+fn sign_in_line(role: Str, name: Str) -> Text {
+  json.object().put("role", role).put("token", "the-token-of-{name}").finish()
 }
 
 // Sends a request on the named connection, which stays open, and returns the lines that come back.
@@ -41,7 +73,7 @@ test "a letter is due 30 days after it was received, and survives a power failur
 
     power_loss()
     start([])
-    scenarios.close("mailroom")
+    reconnect_all()
     expect status("ann") == receipt
     expect member(status("bo"), "error") == "unknown_letter"
   })
@@ -80,9 +112,35 @@ test "a bad line closes the connection, and the lines after it aren't run" {
       "x".repeat(500_000),
     )
     next = `{"op":"submit","reference":"ann","writer":"ann","text":"Hello."}`
-    response = write_bytes("stranger", "{bad}\n{next}\n", 10s)
+    response = write_bytes("mailroom", "{bad}\n{next}\n", 10s)
     expect member(response.bytes().utf8_lossy(), "error") == "bad_request"
     expect response.is_closed()
+    reconnect_all()
     expect member(status("ann"), "error") == "unknown_letter"
+  })
+}
+
+test "nothing runs until a client signs in with a token for its role" {
+  with_server(() => {
+    next = `{"op":"submit","reference":"ann","writer":"ann","text":"Hello."}`
+    (first, code) = each(
+      (sign_in_line("mailroom", "dana"), "unauthorized"),
+      (sign_in_line("drafter", "nobody"), "unauthorized"),
+      (copy next, "bad_request"),
+    )
+    response = write_bytes("stranger", "{first}\n{next}\n", 10s)
+    expect member(response.bytes().utf8_lossy(), "error") == code
+    expect response.is_closed()
+    expect member(status("ann"), "error") == "unknown_letter"
+  })
+}
+
+test "each role may send only its own requests" {
+  with_server(() => {
+    for (name, request) in [
+      ("dana", `{"op":"submit","reference":"ann","writer":"ann","text":"Hello."}`),
+    ] {
+      expect member(send(name, request), "error") == "forbidden"
+    }
   })
 }

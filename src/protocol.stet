@@ -3,9 +3,21 @@ import json { Json }
 import time
 import ./intake { Submission }
 import ./letters { Letter, Reference }
+import ./staff { Role }
 
+// The first line on a connection.
+pub data SignIn is Json { role: Role, token: Text }
+pub data Welcome is Json { name: Text }
+
+// Each line after that.
 pub type Request = submit(Submission) | status(StatusRequest)
 pub Request is Json { tag = :member("op") }
+
+pub table is_allowed(role: Role, request: Request) -> Bool {
+  _         | :status(_) => true
+  :mailroom | :submit(_) => true
+  _         | _          => false
+}
 
 pub data StatusRequest is Json { reference: Reference }
 

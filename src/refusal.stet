@@ -1,5 +1,6 @@
 // Why a request was refused. The client gets the case's name and its detail, and nothing changes.
 pub table Refusal | detail: Str {
+  forbidden       | "your role may not do that"
   unknown_letter  | "no letter has that reference"
   reference_taken | "a different letter has that reference"
   future_date     | "a letter can't have been received in the future"

@@ -8,9 +8,12 @@ import server/listener { Connection }
 import server/rules
 import ./intake
 import ./office { Office }
-import ./protocol { Failure, Request }
+import ./protocol { Failure, Request, SignIn, Welcome }
 import ./refusal { Refusal }
+import ./staff { Caller, Staff }
 import ./state { database }
+
+const max_sign_in_size = 1 << 10
 
 // This leaves room for the longest text, even if JSON spends six bytes on each of its bytes.
 const max_line_size = 400 << 10
@@ -23,7 +26,18 @@ pub const options: listener.Options = listener.Options {
   limits: tasks.Limits { cpu: :per_slice(10s), memory: 256 << 20 },
 }
 
-pub fn handle_connection(edit connection: Connection, office: Office) {
+pub fn handle_connection(edit connection: Connection, staff: Staff, office: Office) {
+  connection.mark_idle()
+  greeting = json.decode_strict<SignIn>(
+    connection.read_line(max_sign_in_size)
+  ) catch json.Error(_) {
+    return send_failure(edit connection, "bad_request", "begin with a role and a token")
+  }
+
+  caller = staff.sign_in(connection.socket, greeting.role, greeting.token)
+    else return send_failure(edit connection, "unauthorized", "the token wasn't accepted")
+  send(edit connection, Welcome { name: caller.name })
+
   loop {
     connection.mark_idle()  // A shutdown doesn't wait for a connection that is between requests.
     line = connection.read_line(max_line_size)
@@ -33,7 +47,7 @@ pub fn handle_connection(edit connection: Connection, office: Office) {
       return send_failure(edit connection, "bad_request", e.public_message())
     }
 
-    respond(edit connection, request, office) catch e {
+    respond(edit connection, caller, request, office) catch e {
       match e {
         Refusal(refusal) => send_failure(edit connection, refusal.name, refusal.detail)
         listener.EndReason(reason) => fail reason
@@ -46,7 +60,8 @@ pub fn handle_connection(edit connection: Connection, office: Office) {
   }
 }
 
-fn respond(edit connection: Connection, request: Request, office: Office) {
+fn respond(edit connection: Connection, caller: Caller, request: Request, office: Office) {
+  if not protocol.is_allowed(caller.role, request) { fail Refusal.forbidden }
   match request {
     :submit(submission) => {
       letter = database.change(rules.no_caller(), (state, tx) => {
