@@ -1,0 +1,22 @@
+// Made-up letters that the tests share.
+
+pub const ferry = """
+  Dear Minister, the ferry to Gull Island is our only link to the mainland. Cutting the winter
+  sailings would strand our students, our nurses and our elders. Please keep the ferry running all
+  year, and meet with our council before the spring budget.
+  """
+
+pub const parks = """
+  Dear Minister, the old forest at Cedar Lake shelters birds that nest nowhere else. Logging would
+  end that within a decade. Please make it a national park, so that our children can walk among
+  those trees as we did.
+  """
+
+// Each of these has 14 words.
+pub const pension = "Also, my late husband's pension stopped in May and nobody will tell me why."
+pub const visa = "Could your office find out what happened to the visa application of my daughter?"
+
+// A text of `count` words, none of which is in a text with another prefix.
+pub fn numbered(prefix: Str, count: Size) -> Text {
+  List.filled_by(count, i => "{prefix}{i}").join(" ")
+}

@@ -1,0 +1,74 @@
+// Splits a text into the words that letters are compared by. Case, spacing and punctuation make no
+// difference to a word.
+import unicode
+
+// Where a word is in its text, in bytes, with the punctuation that touches it.
+data Span { start: Size, end: Size }
+
+pub type Words {
+  pub readonly text: Text,
+  pub readonly keys: List<Text>,  // Two words are the same if their keys are.
+  spans: List<Span>,
+}
+
+type CharKind =
+  | letter      // It begins a word or continues one.
+  | whole_word  // It's a word by itself.
+  | silent      // It's left out, and doesn't end a word, as in "don't".
+  | punctuation
+  | space
+
+pub fn Words.new(text: Str) -> Words {
+  var keys = List<Text>(), spans = List<Span>()
+  var in_word = false, touches_word = false, next_start: Size = 0
+  for (at, c) in unicode.char_indices(text) {
+    end = at + c.utf8_size()
+    kind = kind_of(c)
+    if kind is :whole_word or (kind is :letter and not in_word) {
+      keys.push("")
+      spans.push(Span { start: next_start, end })
+      touches_word = true
+    }
+
+    if kind is :letter | :whole_word { keys[keys.size - 1].push_char(c.lower_ascii()) }
+    if kind is not :silent { in_word = kind is :letter }
+    if kind is :space { touches_word = false }
+    if touches_word { spans[spans.size - 1].end = end }
+    if touches_word or kind is :space { next_start = end }
+  }
+
+  for edit key in keys {
+    if not key.is_ascii() { key = unicode.name_key(key) }
+  }
+
+  Words { text, keys, spans }
+}
+
+// The byte at which a word starts, or the end of the text if `index` is just past the last word.
+pub fn Words.offset(self, index: Size) -> Size {
+  if index == @spans.size { @text.size } else { @spans[index].start }
+}
+
+// The words from `start` up to `end`, as they were written.
+pub fn Words.passage(self, start: Size, end: Size) -> Str {
+  if start == end { "" } else { @text[@spans[start].start..@spans[end - 1].end] }
+}
+
+fn kind_of(c: Char) -> CharKind {
+  if c is 'a'..='z' | 'A'..='Z' | '0'..='9' { return :letter }
+  if c is '\'' | '’' | 'ʼ' { return :silent }
+  if c.is_space() { return :space }
+  if Int(c) < 128 { return :punctuation }
+  if unicode.is_default_ignorable(c) { return :silent }
+
+  match unicode.category(c).label[0] {
+    'L' | 'M' | 'N' => if is_written_without_spaces(c) { :whole_word } else { :letter }
+    'Z' => :space
+    else => if unicode.category(c) is :other_symbol { :whole_word } else { :punctuation }
+  }
+}
+
+// If a whole sentence in such a script were one word, it would never be over the threshold.
+fn is_written_without_spaces(c: Char) -> Bool {
+  unicode.script(c) is :han | :hiragana | :katakana | :thai | :lao | :khmer | :myanmar
+}

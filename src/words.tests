@@ -1,0 +1,27 @@
+test "case, spacing and punctuation make no difference" {
+  expect Words("  Dear Minister,\n> DON’T cut $1.5 million!").keys
+    == ["dear", "minister", "dont", "cut", "1", "5", "million"]
+  expect Words("don't").keys == Words("dont").keys
+  expect Words("?! -- ...").keys.is_empty()
+}
+
+test "an accent counts, but not the way that it was typed" {
+  expect Words("QUE\u{301}BEC\u{a0}re\u{ad}forme").keys == ["québec", "reforme"]
+  expect Words("où").keys != Words("ou").keys
+}
+
+test "each emoji is a word, and so is each character of a script that has no spaces" {
+  expect Words("my 养老金。ok🙏🙏").keys == ["my", "养", "老", "金", "ok", "🙏", "🙏"]
+}
+
+test "a passage keeps the punctuation that touches it" {
+  words = Words("Well -- is it \"only\n$5\"? No.")
+  expect words.passage(1, 5) == "is it \"only\n$5\"?"
+  expect words.passage(2, 2) == ""
+  expect words.offset(1) == 8 and words.offset(6) == words.text.size
+}
+
+test "each word's passage is that word" (text: Text) {
+  words = Words(text)
+  for i, key in words.keys { expect Words(words.passage(i, i + 1)).keys == [key] }
+}
