@@ -1,6 +1,7 @@
 // Takes in letters from the mailroom.
 import json { Json }
 import time
+import ./campaigns
 import ./letters { Body, Letter, Reference, Writer }
 import ./office { Office }
 import ./refusal { Refusal }
@@ -13,7 +14,8 @@ pub data Submission is Json {
   received: time.Date?,  // This is today if it's left out.
 }
 
-// Stores a letter. Submitting the same one again changes nothing, so a client can safely retry.
+// Puts a letter in its campaign's bundle. Submitting the same one again changes nothing, so a
+// client can safely retry.
 pub fn submit(
   edit state: State,
   submission: Submission,
@@ -34,7 +36,8 @@ pub fn submit(
   if time.days_between(today, received) > 1 { fail Refusal.future_date }
   due = received.plus_days(office.answer_days) else panic("the clock is far from the year 9999")
 
-  letter = Letter { writer, received, due }
+  task = campaigns.join_or_begin(edit state, reference, writer, text)
+  letter = Letter { writer, received, due, task }
   state.letters.insert(reference, letter)
   state.texts.insert(reference, text)
   letter

@@ -15,7 +15,10 @@ pub type Writer = Text
 pub type Body = Text
   where it.size <= max_body_size and not it.is_blank(), "must be 1 to 65536 bytes, and not blank"
 
+// A task is a piece of drafting work. These count from 1.
+pub type TaskId = distinct Int
+
 // Its text is stored apart, since that's large and never changes.
-pub data Letter { writer: Writer, received: time.Date, due: time.Date }
+pub data Letter { writer: Writer, received: time.Date, due: time.Date, task: TaskId }
 
 fn is_reference(text: Str) -> Bool { 1 <= text.size <= 64 and text.bytes.all(c => c is '!'..='~') }

@@ -69,7 +69,7 @@ fn status(reference: Str) -> Text {
 test "a letter is due 30 days after it was received, and survives a power failure" {
   with_server(() => {
     receipt = submit("ann", "Please fix the bridge.")
-    expect receipt == `{"reference":"ann","received":"2020-03-01","due":"2020-03-31"}`
+    expect receipt == `{"reference":"ann","received":"2020-03-01","due":"2020-03-31","task":1}`
 
     power_loss()
     start([])

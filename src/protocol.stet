@@ -2,7 +2,7 @@
 import json { Json }
 import time
 import ./intake { Submission }
-import ./letters { Letter, Reference }
+import ./letters { Letter, Reference, TaskId }
 import ./staff { Role }
 
 // The first line on a connection.
@@ -23,8 +23,13 @@ pub data StatusRequest is Json { reference: Reference }
 
 pub data Failure is Json { error: Text, detail: Text }
 
-pub data LetterStatus is Json { reference: Reference, received: time.Date, due: time.Date }
+pub data LetterStatus is Json {
+  reference: Reference,
+  received: time.Date,
+  due: time.Date,
+  task: TaskId,
+}
 
 pub fn status_of(reference: Reference, letter: Letter) -> LetterStatus {
-  LetterStatus { reference, received: letter.received, due: letter.due }
+  LetterStatus { reference, received: letter.received, due: letter.due, task: letter.task }
 }

@@ -1,0 +1,73 @@
+// Decides which campaign a letter belongs to. A letter that's like no other begins its own, since
+// it may be the first of thousands.
+import ./letters { Body, Reference, TaskId, Writer }
+import ./representative
+import ./runs { Run }
+import ./state { Campaign, State }
+import ./words { Words }
+
+// The representative text is settled once this many writers have had a say in it.
+const panel_size = 15
+
+// These bound the search. If they hide a match, that only makes one more bundle.
+const max_campaigns_per_run = 32
+const max_candidates = 8
+
+// Returns the id of the letter's campaign, which is also the id of that campaign's bundle.
+pub fn join_or_begin(
+  edit state: State,
+  reference: Reference,
+  writer: Writer,
+  text: Body,
+) -> TaskId {
+  letter_runs = runs.of(Words(text).keys)
+  for id in close_matches(state, letter_runs) {
+    if join(edit state, id, reference, writer, text) { return id }
+  }
+
+  id = state.new_task_id()
+  save(edit state, id, [reference], text)
+  id
+}
+
+// The closest comes first, and of two that are as close, the older.
+fn close_matches(state: State, letter_runs: Set<Run>) -> List<TaskId> {
+  var matches = List<(Int, TaskId)>()
+  for id in candidates(state, letter_runs) {
+    campaign_runs = runs.of(Words(state.representative(id)).keys)
+    if runs.closeness(letter_runs, campaign_runs) is some(share) { matches.push((-share, id)) }
+  }
+
+  matches.sorted().map(((_, id)) => id)
+}
+
+// The campaigns whose sketches have the most runs of the letter.
+fn candidates(state: State, letter_runs: Set<Run>) -> List<TaskId> {
+  var hits = Map<TaskId, Int>()
+  for run in letter_runs {
+    newest_first = state.campaigns.all_with_key(it => it.run, run).reversed()
+    for id in newest_first.limit(max_campaigns_per_run).keys() { hits.increment(id) }
+  }
+
+  copy hits.keys().sorted_by(id => (-hits[id], id)).first_items(max_candidates)
+}
+
+// Returns false if the letter and the campaign's panel have too little in common.
+fn join(edit state: State, id: TaskId, reference: Reference, writer: Writer, text: Body) -> Bool {
+  panel = state.campaigns.get(id)?.panel else panic("the id came from this table's index")
+
+  // With two votes, a writer could turn their own question into part of the campaign.
+  has_voted = panel.any(member => state.letter(member).writer == writer)
+  if has_voted or panel.size >= panel_size { return true }
+
+  var texts = panel.map(member => Text(state.text(member)))
+  texts.push(text)
+  common = representative.common_text(texts) else return false
+  save(edit state, id, panel + [reference], common)
+  true
+}
+
+fn save(edit state: State, id: TaskId, panel: List<Reference>, text: Str) {
+  state.campaigns.put(id, Campaign { panel, sketch: runs.sketch(runs.of(Words(text).keys)) })
+  state.representatives.put(id, text)
+}

@@ -1,0 +1,56 @@
+import ./desk { Desk }
+import ./samples { ferry, numbered, parks, pension, visa }
+
+test "copies of a campaign's letter share a bundle, and other letters don't" {
+  var desk = Desk {}
+  texts = [ferry, parks, "{ferry} {pension}", visa, parks.upper_ascii(), "???", "???"]
+  tasks = List.filled_by(texts.size, i => Int(desk.submit("writer{i}", texts[i]).task))
+  expect tasks == [1, 2, 1, 3, 2, 4, 5]
+}
+
+test "the first writer's question leaves the representative text when a second copy arrives" {
+  var desk = Desk {}
+  id = desk.submit("ann", "{ferry} {pension}").task
+  expect desk.submit("ann.2", "{ferry} {pension}").task == id
+  expect desk.submit("bo", "{ferry} {visa}").task == id
+  expect desk.state.representative(id) == ferry
+}
+
+test "the representative text is settled by the first 15 writers" {
+  var desk = Desk {}
+  for i in 0..15 { _ = desk.submit("early{i}", ferry) }
+  for i in 0..20 {
+    expect desk.submit("late{i}", "{ferry} {visa}").task == TaskId(1)
+  }
+
+  expect desk.state.representative(TaskId(1)) == ferry
+}
+
+test "a letter that has two campaigns' texts doesn't merge them" {
+  var desk = Desk {}
+  _ = desk.submit("both", "{ferry} {parks}")
+  ferry_bundle = desk.submit("ann", ferry).task
+  parks_bundle = desk.submit("bo", parks).task
+  expect ferry_bundle != parks_bundle
+  expect desk.submit("cy", ferry).task == ferry_bundle
+  expect desk.submit("di", parks).task == parks_bundle
+}
+
+test "a letter joins the closest of the campaigns that it matches" {
+  var desk = Desk {}
+  (first, second) = (numbered("a", 40), numbered("b", 60))
+  _ = desk.submit("ann", first)
+  closer = desk.submit("bo", second).task
+  expect desk.submit("cy", "{first} {second}").task == closer
+}
+
+test "a campaign is found among many letters that open in the same way" {
+  var desk = Desk {}
+  opening = "Dear Minister, the ferry to Gull Island is"
+  id = desk.submit("ann", ferry).task
+  for i in 0..100 {
+    expect desk.submit("w{i}", "{opening} {numbered("w{i}x", 20)}").task != id
+  }
+
+  expect desk.submit("bo", "{ferry} {pension}").task == id
+}

@@ -1,0 +1,19 @@
+// Runs requests on a plain State, with no disk and no server.
+import time
+import ./intake { Submission }
+import ./letters { Letter }
+import ./office { Office }
+import ./state { State }
+
+pub data Desk { state: State = State.new(), office: Office = Office { answer_days: 30 } }
+
+// A date in the tests, by its number of days from the start of 2020.
+pub fn day(number: Int) -> time.Date {
+  time.Date { year: 2020, month: 1, day: 1 }.plus_days(number) else panic("no such date")
+}
+
+// The writer is the part of the reference before any dot, so "ann.2" is a second letter from Ann.
+pub fn Desk.submit(edit self, reference: Str, text: Str, received: Int = 0) -> Letter {
+  submission = Submission { reference, writer: reference.cut('.').0, text, received: day(received) }
+  intake.submit(edit @state, submission, @office, day(1_000))
+}
