@@ -5,6 +5,7 @@ import ./campaigns
 import ./letters { Body, Letter, Reference, Writer }
 import ./office { Office }
 import ./refusal { Refusal }
+import ./schedule
 import ./state { State }
 
 pub data Submission is Json {
@@ -40,5 +41,6 @@ pub fn submit(
   letter = Letter { writer, received, due, task }
   state.letters.insert(reference, letter)
   state.texts.insert(reference, text)
+  schedule.reschedule(edit state, task)
   letter
 }

@@ -2,6 +2,7 @@
 import json
 import time
 import server/scenarios { power_loss, start, write_bytes }
+import ./samples { ferry, parks }
 
 with scenarios
 
@@ -142,5 +143,18 @@ test "each role may send only its own requests" {
     ] {
       expect member(send(name, request), "error") == "forbidden"
     }
+  })
+}
+
+test "the queue lists each bundle, with the most urgent first" {
+  with_server(() => {
+    _ = submit("ann", ferry, "2020-03-02")
+    _ = submit("bo", parks, "2020-03-01")
+    _ = submit("cy", ferry, "2020-03-03")
+    tasks = [
+      `{"task":2,"due":"2020-03-31","letters":1}`,
+      `{"task":1,"due":"2020-04-01","letters":2}`,
+    ]
+    expect member(send("dana", `{"op":"queue"}`), "tasks") == "[{tasks.join(",")}]"
   })
 }

@@ -10,13 +10,13 @@ pub data SignIn is Json { role: Role, token: Text }
 pub data Welcome is Json { name: Text }
 
 // Each line after that.
-pub type Request = submit(Submission) | status(StatusRequest)
+pub type Request = submit(Submission) | status(StatusRequest) | queue
 pub Request is Json { tag = :member("op") }
 
 pub table is_allowed(role: Role, request: Request) -> Bool {
-  _         | :status(_) => true
-  :mailroom | :submit(_) => true
-  _         | _          => false
+  _         | :status(_) or :queue => true
+  :mailroom | :submit(_)           => true
+  _         | _                    => false
 }
 
 pub data StatusRequest is Json { reference: Reference }

@@ -1,8 +1,27 @@
 // The stored data, and the rules that every change to it has to follow.
+import time
 import server/saved_state
 import server/store
 import ./letters { Body, Letter, Reference, TaskId }
 import ./runs { Run }
+
+// The letters that still need work, by their task and then by their due date.
+pub data LetterIndexes { open: store.Index<(TaskId, time.Date)> }
+
+pub LetterIndexes is store.Indexes<Reference, Letter> {
+  fn add_keys(edit self, _reference: Reference, letter: Letter) {
+    @open.add((letter.task, letter.due))
+  }
+}
+
+// A task is stored only while it has open letters.
+pub data Task { due: time.Date }
+
+pub data TaskIndexes { due: store.Index<time.Date> }
+
+pub TaskIndexes is store.Indexes<TaskId, Task> {
+  fn add_keys(edit self, _id: TaskId, task: Task) { @due.add(task.due) }
+}
 
 // A campaign outlives its letters, so that later copies are compared with the same text.
 pub data Campaign {
@@ -19,10 +38,11 @@ pub CampaignIndexes is store.Indexes<TaskId, Campaign> {
 }
 
 pub type State {
-  pub letters: store.Table<Reference, Letter> = store.Table(),
+  pub letters: store.Table<Reference, Letter, store.InMemory, LetterIndexes> = store.Table(),
   pub texts: store.Table<Reference, Body, store.OnDisk> = store.Table(),
   pub campaigns: store.Table<TaskId, Campaign, store.InMemory, CampaignIndexes> = store.Table(),
   pub representatives: store.Table<TaskId, Text, store.OnDisk> = store.Table(),
+  pub tasks: store.Table<TaskId, Task, store.InMemory, TaskIndexes> = store.Table(),
   task_count: Int = 0,
 }
 
@@ -40,6 +60,14 @@ pub State is saved_state.Stored {
     })
 
     tx.guard_rule("a letter is never removed, and its due date never changes", dates_are_fixed)
+
+    tasks_are_on_time = after.tasks.all_changes(before.tasks, (id, _, _) => after.is_on_time(id))
+      and after.letters.all_changes(before.letters, (_, was, now) => {
+        (was is not some(earlier) or after.is_on_time(earlier.task))
+          and (now is not some(later) or after.is_on_time(later.task))
+      })
+
+    tx.guard_rule("a task is due with its earliest open letter", tasks_are_on_time)
   }
 }
 
@@ -63,3 +91,10 @@ pub fn State.new_task_id(edit self) -> TaskId {
   @task_count += 1
   TaskId(@task_count)
 }
+
+// The due date of a task's most urgent open letter.
+pub fn State.earliest_due(self, id: TaskId) -> time.Date? {
+  @letters.all_by(it => it.open).under(id).limit(1).values().first()?.due
+}
+
+fn State.is_on_time(self, id: TaskId) -> Bool { @tasks.get(id)?.due == @earliest_due(id) }

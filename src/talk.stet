@@ -10,6 +10,7 @@ import ./intake
 import ./office { Office }
 import ./protocol { Failure, Request, SignIn, Welcome }
 import ./refusal { Refusal }
+import ./schedule
 import ./staff { Caller, Staff }
 import ./state { database }
 
@@ -70,6 +71,7 @@ fn respond(edit connection: Connection, caller: Caller, request: Request, office
 
       send(edit connection, protocol.status_of(submission.reference, letter))
     }
+    :queue => send(edit connection, schedule.list(database.state()))
     :status(asked) => {
       letter = database.state().letters.get(asked.reference) else fail Refusal.unknown_letter
       send(edit connection, protocol.status_of(asked.reference, letter))

@@ -1,0 +1,31 @@
+// Keeps the tasks in the order that they're due.
+import json { Json }
+import time
+import ./letters { TaskId }
+import ./state { State, Task }
+
+const max_listed = 100
+
+pub data TaskSummary is Json { task: TaskId, due: time.Date, letters: Size }
+
+// `total` counts every task, though only the first few are listed.
+pub data Listing is Json { total: Size, tasks: List<TaskSummary> }
+
+// Call this after a task gains or loses letters. One that has none left leaves the queue.
+pub fn reschedule(edit state: State, id: TaskId) {
+  match state.earliest_due(id) {
+    some(due) => state.tasks.put(id, Task { due })
+    none => state.tasks.remove(id)
+  }
+}
+
+pub fn list(state: State) -> Listing {
+  first = state.tasks.all_by(it => it.due).limit(max_listed).to_list()
+  tasks = first.map(((id, task)) => TaskSummary {
+    task: id,
+    due: task.due,
+    letters: state.letters.all_by(it => it.open).under(id).count(),
+  })
+
+  Listing { total: state.tasks.size(), tasks }
+}
