@@ -1,11 +1,17 @@
 // Runs requests on a plain State, with no disk and no server.
 import time
+import ./handouts
 import ./intake { Submission }
 import ./letters { Letter }
 import ./office { Office }
-import ./state { State }
+import ./state { Handout, State }
 
-pub data Desk { state: State = State.new(), office: Office = Office { answer_days: 30 } }
+pub data Desk {
+  state: State = State.new(),
+  office: Office = Office { answer_days: 30, threshold: 12, lease: 1h, handout_letters: 10_000 },
+  now: Moment = Moment.epoch(),
+  id_count: Int = 0,
+}
 
 // A date in the tests, by its number of days from the start of 2020.
 pub fn day(number: Int) -> time.Date {
@@ -16,4 +22,9 @@ pub fn day(number: Int) -> time.Date {
 pub fn Desk.submit(edit self, reference: Str, text: Str, received: Int = 0) -> Letter {
   submission = Submission { reference, writer: reference.cut('.').0, text, received: day(received) }
   intake.submit(edit @state, submission, @office, day(1_000))
+}
+
+pub fn Desk.collect(edit self, drafter: Str) -> Handout {
+  @id_count += 1
+  handouts.collect(edit @state, drafter, @office, @now, "h{@id_count.zero_pad(4)}").1
 }

@@ -18,6 +18,9 @@ pub type Body = Text
 // A task is a piece of drafting work. These count from 1.
 pub type TaskId = distinct Int
 
+// A handout is one loan of a task to a drafter.
+pub type HandoutId = Text where it.size <= 64
+
 // Its text is stored apart, since that's large and never changes.
 pub data Letter { writer: Writer, received: time.Date, due: time.Date, task: TaskId }
 

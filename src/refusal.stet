@@ -4,4 +4,6 @@ pub table Refusal | detail: Str {
   unknown_letter  | "no letter has that reference"
   reference_taken | "a different letter has that reference"
   future_date     | "a letter can't have been received in the future"
+  no_work         | "no task is waiting for a drafter"
+  not_held        | "you don't hold that handout"
 }

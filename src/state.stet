@@ -2,7 +2,7 @@
 import time
 import server/saved_state
 import server/store
-import ./letters { Body, Letter, Reference, TaskId }
+import ./letters { Body, HandoutId, Letter, Reference, TaskId }
 import ./runs { Run }
 
 // The letters that still need work, by their task and then by their due date.
@@ -21,6 +21,25 @@ pub data TaskIndexes { due: store.Index<time.Date> }
 
 pub TaskIndexes is store.Indexes<TaskId, Task> {
   fn add_keys(edit self, _id: TaskId, task: Task) { @due.add(task.due) }
+}
+
+// What a drafter was given. Its key is the task, so a task can't have two.
+pub data Handout {
+  id: HandoutId,
+  drafter: Text,
+  expires: Moment,
+  representative: Text,  // The campaign's text as it was then, since later letters may refine it.
+  threshold: Int,
+  added_words: Map<Reference, Int>,  // This has each of its letters, with the most urgent first.
+}
+
+pub data HandoutIndexes { id: store.Index<Text>, drafter: store.Index<Text> }
+
+pub HandoutIndexes is store.Indexes<TaskId, Handout> {
+  fn add_keys(edit self, _task: TaskId, handout: Handout) {
+    @id.add_unique(handout.id)
+    @drafter.add_unique(handout.drafter)
+  }
 }
 
 // A campaign outlives its letters, so that later copies are compared with the same text.
@@ -43,6 +62,7 @@ pub type State {
   pub campaigns: store.Table<TaskId, Campaign, store.InMemory, CampaignIndexes> = store.Table(),
   pub representatives: store.Table<TaskId, Text, store.OnDisk> = store.Table(),
   pub tasks: store.Table<TaskId, Task, store.InMemory, TaskIndexes> = store.Table(),
+  pub handouts: store.Table<TaskId, Handout, store.InMemory, HandoutIndexes> = store.Table(),
   task_count: Int = 0,
 }
 

@@ -1,0 +1,81 @@
+// Lends tasks to drafters. A handout records just what its drafter was shown.
+import ./letters { HandoutId, Reference, TaskId }
+import ./office { Office }
+import ./passages
+import ./refusal { Refusal }
+import ./state { Handout, State }
+import ./words { Words }
+
+// Other changes wait while a handout's letters are compared, so this limits the text involved.
+const max_compared_bytes = 32 << 20
+
+// Hands out the most urgent task that nobody holds. A drafter who already has one gets it again
+// with a new lease, so a client can safely retry.
+pub fn collect(
+  edit state: State,
+  drafter: Str,
+  office: Office,
+  now: Moment,
+  new_id: HandoutId,
+) -> (TaskId, Handout) {
+  expires = now + office.lease
+  if state.handouts.find(it => it.drafter, drafter) is some((task, held)) {
+    renewed = Handout { ..held, expires }
+    state.handouts.put(task, renewed)
+    return (task, renewed)
+  }
+
+  task = most_urgent_free_task(state, now) else fail Refusal.no_work
+  representative = state.representative(task)
+  handout = Handout {
+    id: new_id,
+    drafter,
+    expires,
+    representative,
+    threshold: office.threshold,
+    added_words: compare_letters(state, task, Words(representative), office.handout_letters),
+  }
+
+  state.handouts.put(task, handout)  // This ends any handout whose lease has run out.
+  (task, handout)
+}
+
+// Gives a task back unanswered.
+pub fn release(edit state: State, drafter: Str, id: HandoutId) {
+  (task, _) = held_by(state, drafter, id)
+  state.handouts.remove(task)
+}
+
+// A handout is still good after its lease has run out, until another drafter collects the task.
+pub fn held_by(state: State, drafter: Str, id: HandoutId) -> (TaskId, Handout) {
+  (task, handout) = state.handouts.find(it => it.id, id) else fail Refusal.not_held
+  if handout.drafter != drafter { fail Refusal.not_held }
+  (task, handout)
+}
+
+fn most_urgent_free_task(state: State, now: Moment) -> TaskId? {
+  for row in state.tasks.all_by(it => it.due) {
+    is_held = state.handouts.read(row.key(), handout => now < handout.expires) else false
+    if not is_held { return row.key() }
+  }
+
+  none
+}
+
+// Counts the added words in as many of the task's letters as fit in a handout, most urgent first.
+fn compare_letters(
+  state: State,
+  task: TaskId,
+  representative: Words,
+  max_letters: Int,
+) -> Map<Reference, Int> {
+  var added_words = Map<Reference, Int>(), compared_bytes = 0
+  for reference in state.letters.all_by(it => it.open).under(task).limit(max_letters).keys() {
+    text = state.text(reference)
+    compared_bytes += text.size + representative.text.size
+    if compared_bytes > max_compared_bytes { break }
+    added_words[reference] = passages.added_words(representative, Words(text))
+  }
+
+  added_words
+}
