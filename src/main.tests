@@ -1,8 +1,9 @@
 // These tests run the real main on a simulated network, disk and clock.
 import json
+import tasks
 import time
 import server/scenarios { power_loss, start, write_bytes }
-import ./samples { ferry, parks }
+import ./samples { ferry, parks, pension }
 
 with scenarios
 
@@ -47,7 +48,7 @@ fn send(connection: Str, request: Str) -> Text {
   write_bytes(connection, "{request}\n", 10s).bytes().utf8_lossy().trim_end()
 }
 
-// Returns a member of the first line's object, as JSON or as bare text. It's empty if there's none.
+// Returns a member of the first line's object, as JSON or as bare text. It's "null" if missing.
 fn member(response: Str, name: Str) -> Text {
   document = json.parse(response.cut('\n').0) catch _ { return "" }
   document.at(name).as_text() else document.at(name).json()
@@ -66,6 +67,8 @@ fn submit(reference: Str, text: Str, received: Str = "2020-03-01") -> Text {
 fn status(reference: Str) -> Text {
   send("mailroom", json.object().put("op", "status").put("reference", reference).finish())
 }
+
+fn collect(drafter: Str) -> Text { send(drafter, `{"op":"collect"}`) }
 
 test "a letter is due 30 days after it was received, and survives a power failure" {
   with_server(() => {
@@ -140,6 +143,8 @@ test "each role may send only its own requests" {
   with_server(() => {
     for (name, request) in [
       ("dana", `{"op":"submit","reference":"ann","writer":"ann","text":"Hello."}`),
+      ("mailroom", `{"op":"collect"}`),
+      ("mailroom", `{"op":"release","handout":"1"}`),
     ] {
       expect member(send(name, request), "error") == "forbidden"
     }
@@ -151,10 +156,53 @@ test "the queue lists each bundle, with the most urgent first" {
     _ = submit("ann", ferry, "2020-03-02")
     _ = submit("bo", parks, "2020-03-01")
     _ = submit("cy", ferry, "2020-03-03")
-    tasks = [
+    listed = [
       `{"task":2,"due":"2020-03-31","letters":1}`,
       `{"task":1,"due":"2020-04-01","letters":2}`,
     ]
-    expect member(send("dana", `{"op":"queue"}`), "tasks") == "[{tasks.join(",")}]"
+    expect member(send("dana", `{"op":"queue"}`), "tasks") == "[{listed.join(",")}]"
+  })
+}
+
+test "a drafter collects a bundle with its differing passages marked" {
+  with_server(() => {
+    _ = submit("ann", "{ferry} {pension}", "2020-03-02")
+    _ = submit("bo", ferry.replace("winter", "January"), "2020-03-01")
+    _ = submit("cy", ferry, "2020-03-03")
+
+    brief = collect("dana")
+    [cover, bo, ann, cy] = brief.lines() else panic("a cover and three letters")
+    expect member(cover, "representative") == ferry
+    expect member(cover, "due") == "2020-03-31" and member(cover, "letters") == "3"
+    expect member(bo, "differences") == `[{"at":86,"omitted":"winter","added":"January"}]`
+    expect member(ann, "added_words") == "14" and member(ann, "differences").contains(pension)
+    expect member(cy, "writer") == "cy@example.org" and member(cy, "differences") == "[]"
+    expect member(collect("eli"), "error") == "no_work"
+
+    release = json.object().put("op", "release").put("handout", member(cover, "handout")).finish()
+    expect send("dana", release) == `{"done":true}`
+    expect collect("eli").lines()[1..] == [bo, ann, cy]
+  })
+}
+
+test "a lease outlasts a restart, and then runs out" {
+  with_server(() => {
+    _ = submit("ann", ferry)
+    expect member(collect("dana"), "task") == "1"
+    power_loss()
+    start([])
+    reconnect_all()
+    expect member(collect("eli"), "error") == "no_work"
+    scenarios.move_clock(1h)
+    expect member(collect("eli"), "task") == "1"
+  })
+}
+
+test "when two drafters collect at once, only one gets the bundle" {
+  with_server(() => {
+    _ = submit("ann", ferry)
+    briefs = simulate(only: [], () => tasks.map_index(2, i => collect(["dana", "eli"][i])))
+    expect briefs.count(brief => member(brief, "task") == "1") == 1
+    expect briefs.count(brief => member(brief, "error") == "no_work") == 1
   })
 }

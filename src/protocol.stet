@@ -2,7 +2,7 @@
 import json { Json }
 import time
 import ./intake { Submission }
-import ./letters { Letter, Reference, TaskId }
+import ./letters { HandoutId, Letter, Reference, TaskId }
 import ./staff { Role }
 
 // The first line on a connection.
@@ -10,17 +10,26 @@ pub data SignIn is Json { role: Role, token: Text }
 pub data Welcome is Json { name: Text }
 
 // Each line after that.
-pub type Request = submit(Submission) | status(StatusRequest) | queue
+pub type Request =
+  | submit(Submission)
+  | status(StatusRequest)
+  | queue
+  | collect
+  | release(ReleaseRequest)
+
 pub Request is Json { tag = :member("op") }
 
 pub table is_allowed(role: Role, request: Request) -> Bool {
-  _         | :status(_) or :queue => true
-  :mailroom | :submit(_)           => true
-  _         | _                    => false
+  _         | :status(_) or :queue    => true
+  :mailroom | :submit(_)              => true
+  :drafter  | :collect or :release(_) => true
+  _         | _                       => false
 }
 
 pub data StatusRequest is Json { reference: Reference }
+pub data ReleaseRequest is Json { handout: HandoutId }
 
+pub data Done is Json { done: Bool = true }
 pub data Failure is Json { error: Text, detail: Text }
 
 pub data LetterStatus is Json {

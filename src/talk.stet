@@ -6,13 +6,18 @@ import tasks
 import time
 import server/listener { Connection }
 import server/rules
+import server/store
+import ./briefs
+import ./handouts
 import ./intake
+import ./letters { TaskId }
 import ./office { Office }
-import ./protocol { Failure, Request, SignIn, Welcome }
+import ./protocol { Done, Failure, Request, SignIn, Welcome }
 import ./refusal { Refusal }
 import ./schedule
 import ./staff { Caller, Staff }
-import ./state { database }
+import ./state { database, Handout }
+import ./words { Words }
 
 const max_sign_in_size = 1 << 10
 
@@ -76,6 +81,37 @@ fn respond(edit connection: Connection, caller: Caller, request: Request, office
       letter = database.state().letters.get(asked.reference) else fail Refusal.unknown_letter
       send(edit connection, protocol.status_of(asked.reference, letter))
     }
+    :collect => {
+      (task, handout) = database.change(rules.no_caller(), (state, tx) => {
+        handouts.collect(edit state, caller.name, office, tx.now, tx.new_id())
+      })
+
+      send_handout(edit connection, task, handout)
+    }
+    :release(asked) => {
+      database.change(rules.no_caller(), (state, _) => {
+        handouts.release(edit state, caller.name, asked.handout)
+      })
+
+      send(edit connection, Done {})
+    }
+  }
+}
+
+fn send_handout(edit connection: Connection, task: TaskId, handout: Handout) {
+  send(
+    edit connection,
+    store.read_state(database.state(), state => briefs.cover(state, task, handout)),
+  )
+  representative = Words(handout.representative)
+  for reference, _ in handout.added_words {
+    send(
+      edit connection,
+      store.read_state(
+        database.state(),
+        state => briefs.mark(state, handout, representative, reference),
+      ),
+    )
   }
 }
 
