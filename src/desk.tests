@@ -4,7 +4,8 @@ import ./handouts
 import ./intake { Submission }
 import ./letters { Letter }
 import ./office { Office }
-import ./state { Handout, State }
+import ./replies
+import ./state { Handout, Receipt, State }
 
 pub data Desk {
   state: State = State.new(),
@@ -27,4 +28,8 @@ pub fn Desk.submit(edit self, reference: Str, text: Str, received: Int = 0) -> L
 pub fn Desk.collect(edit self, drafter: Str) -> Handout {
   @id_count += 1
   handouts.collect(edit @state, drafter, @office, @now, "h{@id_count.zero_pad(4)}").1
+}
+
+pub fn Desk.reply(edit self, handout: Handout, text: Str = "Thank you for writing.") -> Receipt {
+  replies.acknowledge(edit @state, handout.drafter, handout.id, text)
 }

@@ -26,7 +26,7 @@ pub fn collect(
   }
 
   task = most_urgent_free_task(state, now) else fail Refusal.no_work
-  representative = state.representative(task)
+  representative = representative_of(state, task)
   handout = Handout {
     id: new_id,
     drafter,
@@ -60,6 +60,16 @@ fn most_urgent_free_task(state: State, now: Moment) -> TaskId? {
   }
 
   none
+}
+
+// A review is marked against the text that its letter's first reply answered.
+fn representative_of(state: State, task: TaskId) -> Text {
+  letter = state.most_urgent_letter(task) else panic("a stored task has an open letter")
+  if letter.stage is :in_review(id) {
+    state.reply(id).representative
+  } else {
+    state.representative(task)
+  }
 }
 
 // Counts the added words in as many of the task's letters as fit in a handout, most urgent first.

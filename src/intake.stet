@@ -38,7 +38,7 @@ pub fn submit(
   due = received.plus_days(office.answer_days) else panic("the clock is far from the year 9999")
 
   task = campaigns.join_or_begin(edit state, reference, writer, text)
-  letter = Letter { writer, received, due, task }
+  letter = Letter { writer, received, due, task, stage: :bundled }
   state.letters.insert(reference, letter)
   state.texts.insert(reference, text)
   schedule.reschedule(edit state, task)

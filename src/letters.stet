@@ -21,7 +21,20 @@ pub type TaskId = distinct Int
 // A handout is one loan of a task to a drafter.
 pub type HandoutId = Text where it.size <= 64
 
+pub type Stage =
+  | bundled               // It's waiting for its campaign's reply.
+  | in_review(HandoutId)  // It had the reply to that handout, and needs one of its own.
+  | closed
+
+pub fn Stage.label(self) -> Str {
+  match self {
+    :bundled => "bundled"
+    :in_review(_) => "review"
+    :closed => "closed"
+  }
+}
+
 // Its text is stored apart, since that's large and never changes.
-pub data Letter { writer: Writer, received: time.Date, due: time.Date, task: TaskId }
+pub data Letter { writer: Writer, received: time.Date, due: time.Date, task: TaskId, stage: Stage }
 
 fn is_reference(text: Str) -> Bool { 1 <= text.size <= 64 and text.bytes.all(c => c is '!'..='~') }

@@ -13,8 +13,8 @@ pub data Listing is Json { total: Size, tasks: List<TaskSummary> }
 
 // Call this after a task gains or loses letters. One that has none left leaves the queue.
 pub fn reschedule(edit state: State, id: TaskId) {
-  match state.earliest_due(id) {
-    some(due) => state.tasks.put(id, Task { due })
+  match state.most_urgent_letter(id) {
+    some(letter) => state.tasks.put(id, Task { due: letter.due })
     none => state.tasks.remove(id)
   }
 }

@@ -1,8 +1,9 @@
 // The stored data, and the rules that every change to it has to follow.
+import json { Json }
 import time
 import server/saved_state
 import server/store
-import ./letters { Body, HandoutId, Letter, Reference, TaskId }
+import ./letters { Body, HandoutId, Letter, Reference, TaskId, Writer }
 import ./runs { Run }
 
 // The letters that still need work, by their task and then by their due date.
@@ -10,7 +11,7 @@ pub data LetterIndexes { open: store.Index<(TaskId, time.Date)> }
 
 pub LetterIndexes is store.Indexes<Reference, Letter> {
   fn add_keys(edit self, _reference: Reference, letter: Letter) {
-    @open.add((letter.task, letter.due))
+    if letter.stage is not :closed { @open.add((letter.task, letter.due)) }
   }
 }
 
@@ -42,6 +43,16 @@ pub HandoutIndexes is store.Indexes<TaskId, Handout> {
   }
 }
 
+// What a reply did.
+pub data Receipt is Json { messages: Int, closed: Int, reviews: Int }
+
+// Its key is the handout that it answered, whose representative text it keeps for the reviews.
+pub data Reply { drafter: Text, text: Body, representative: Text, receipt: Receipt }
+
+// A reply that's still to be sent to one writer, and which of their letters it answers.
+pub data Message { letters: List<Reference> }
+pub type MessageKey = (HandoutId, Writer)
+
 // A campaign outlives its letters, so that later copies are compared with the same text.
 pub data Campaign {
   panel: List<Reference>,  // The letters that its representative text was made from.
@@ -63,6 +74,8 @@ pub type State {
   pub representatives: store.Table<TaskId, Text, store.OnDisk> = store.Table(),
   pub tasks: store.Table<TaskId, Task, store.InMemory, TaskIndexes> = store.Table(),
   pub handouts: store.Table<TaskId, Handout, store.InMemory, HandoutIndexes> = store.Table(),
+  pub replies: store.Table<HandoutId, Reply, store.OnDisk> = store.Table(),
+  pub outbox: store.Table<MessageKey, Message> = store.Table(),
   task_count: Int = 0,
 }
 
@@ -105,6 +118,10 @@ pub fn State.representative(self, campaign: TaskId) -> Text {
   @representatives.get(campaign) else panic("a campaign is stored with its text")
 }
 
+pub fn State.reply(self, id: HandoutId) -> Reply {
+  @replies.get(id) else panic("a reply is never removed")
+}
+
 // ## Tasks
 
 pub fn State.new_task_id(edit self) -> TaskId {
@@ -112,9 +129,10 @@ pub fn State.new_task_id(edit self) -> TaskId {
   TaskId(@task_count)
 }
 
-// The due date of a task's most urgent open letter.
-pub fn State.earliest_due(self, id: TaskId) -> time.Date? {
-  @letters.all_by(it => it.open).under(id).limit(1).values().first()?.due
+pub fn State.most_urgent_letter(self, id: TaskId) -> Letter? {
+  @letters.all_by(it => it.open).under(id).limit(1).values().first()
 }
 
-fn State.is_on_time(self, id: TaskId) -> Bool { @tasks.get(id)?.due == @earliest_due(id) }
+fn State.is_on_time(self, id: TaskId) -> Bool {
+  @tasks.get(id)?.due == @most_urgent_letter(id)?.due
+}

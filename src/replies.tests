@@ -1,0 +1,95 @@
+import ./desk { day, Desk }
+import ./samples { ferry, numbered, pension, visa }
+
+// A new desk with a letter from Ann, which is a plain copy, and these letters after it.
+fn desk_with(others: [(Str, Str)]) -> Desk {
+  var desk = Desk {}
+  _ = desk.submit("ann", ferry)
+  for i, (reference, text) in others { _ = desk.submit(reference, text, received: i + 1) }
+  desk
+}
+
+fn stage(desk: Desk, reference: Str) -> Text { desk.state.letter(reference).stage.label() }
+
+test "a letter that arrives after the handout stays open, even if it's the oldest" {
+  var desk = desk_with([("bo", ferry)])
+  handout = desk.collect("dana")
+  late = desk.submit("cy", ferry, received: -5)
+  expect desk.reply(handout) == Receipt { messages: 2, closed: 2, reviews: 0 }
+  expect desk.state.outbox.all().keys().map(key => key.1) == ["ann", "bo"]
+  expect stage(desk, "cy") == "bundled"
+  expect desk.state.tasks.get(late.task)?.due == day(25)
+  expect desk.collect("dana").added_words.keys() == ["cy"]
+}
+
+test "a bundle's due date moves on when its oldest letters are answered" {
+  var desk = desk_with([])
+  handout = desk.collect("dana")
+  late = desk.submit("bo", ferry, received: 9)
+  _ = desk.reply(handout)
+  expect desk.state.tasks.get(late.task)?.due == day(39)
+}
+
+test "only an addition that's above the threshold goes to review" {
+  var desk = desk_with([
+    ("bo", "{ferry} {numbered("b", 12)}"),
+    ("cy", "{ferry} {numbered("c", 13)}"),
+    ("di", "{numbered("d", 6)} {ferry} {numbered("e", 7)}"),
+  ])
+  expect desk.reply(desk.collect("dana")) == Receipt { messages: 4, closed: 2, reviews: 2 }
+  expect ["bo", "cy", "di"].map(name => stage(desk, name)) == ["closed", "review", "review"]
+}
+
+test "a review is a task of its own with the original due date, and its reply closes the letter" {
+  var desk = desk_with([("bo", "{ferry} {pension}"), ("cy", "{ferry} {visa}")])
+  _ = desk.reply(desk.collect("dana"))
+  expect schedule.list(desk.state).tasks.map(task => task.due) == [day(31), day(32)]
+
+  review = desk.collect("dana")
+  expect review.added_words.keys() == ["bo"] and review.representative == ferry
+  expect desk.reply(review) == Receipt { messages: 1, closed: 1, reviews: 0 }
+  expect ["bo", "cy"].map(name => stage(desk, name)) == ["closed", "review"]
+}
+
+test "the first writer's question is reviewed too" {
+  var desk = Desk {}
+  _ = desk.submit("ann", "{ferry} {pension}")
+  _ = desk.submit("bo", ferry)
+  _ = desk.reply(desk.collect("dana"))
+  expect ["ann", "bo"].map(name => stage(desk, name)) == ["review", "closed"]
+}
+
+test "so is one that arrives alone, after its campaign was answered" {
+  var desk = desk_with([])
+  _ = desk.reply(desk.collect("dana"))
+  _ = desk.submit("bo", "{ferry} {pension}")
+  expect desk.reply(desk.collect("dana")) == Receipt { messages: 1, closed: 0, reviews: 1 }
+}
+
+test "a writer with two letters in a bundle gets one message" {
+  var desk = desk_with([("ann.2", ferry)])
+  expect desk.reply(desk.collect("dana")) == Receipt { messages: 1, closed: 2, reviews: 0 }
+  expect desk.state.outbox.all().values() == [Message { letters: ["ann", "ann.2"] }]
+}
+
+test "a repeated reply does nothing more, and a different one is refused" {
+  var desk = desk_with([])
+  handout = desk.collect("dana")
+  receipt = desk.reply(handout)
+  _ = desk.submit("bo", ferry)
+  expect desk.reply(handout) == receipt
+  expect desk.reply(handout, "On second thought, no.") fails Refusal.already_answered
+  expect desk.reply(Handout { ..handout, drafter: "eli" }) fails Refusal.already_answered
+  expect desk.state.outbox.size() == 1 and stage(desk, "bo") == "bundled"
+}
+
+test "a late reply is accepted only until another drafter collects the task" {
+  var desk = desk_with([])
+  first = desk.collect("dana")
+  desk.now += 2h
+  second = desk.collect("eli")
+  desk.now += 2h
+  expect desk.reply(first) fails Refusal.not_held
+  expect desk.reply(Handout { ..second, drafter: "dana" }) fails Refusal.not_held
+  expect desk.reply(second).closed == 1
+}
