@@ -2,7 +2,7 @@
 // be sent a letter at a time.
 import json { Json }
 import time
-import ./letters { HandoutId, Reference, TaskId }
+import ./letters { HandoutId, Reference, TaskId, TaskKind }
 import ./passages { Difference }
 import ./state { Handout, State }
 import ./words { Words }
@@ -10,10 +10,12 @@ import ./words { Words }
 pub data Cover is Json {
   handout: HandoutId,
   task: TaskId,
+  kind: TaskKind,
   due: time.Date,
   expires: Moment,
   representative: Text,
-  letters: Size,  // The number of lines that follow.
+  earlier_reply: Text?,  // In a review, what the writer has already been told.
+  letters: Size,         // The number of lines that follow.
 }
 
 pub data MarkedLetter is Json {
@@ -22,17 +24,19 @@ pub data MarkedLetter is Json {
   due: time.Date,
   added_words: Int,
   differences: List<Difference>,
+  text: Text?,  // In a review, the whole letter.
 }
 
 pub fn cover(state: State, task: TaskId, handout: Handout) -> Cover {
-  due = handout.added_words.keys().map(reference => state.letter(reference).due).min()
-    else panic("a handout has at least one letter")
+  first = state.letter(handout.added_words.key_at(0))
   Cover {
     handout: handout.id,
     task,
-    due,
+    kind: first.stage.task_kind(),
+    due: first.due,
     expires: handout.expires,
     representative: handout.representative,
+    earlier_reply: if first.stage is :in_review(id) { state.reply(id).text } else { none },
     letters: handout.added_words.size,
   }
 }
@@ -45,11 +49,13 @@ pub fn mark(
   reference: Reference,
 ) -> MarkedLetter {
   letter = state.letter(reference)
+  text = state.text(reference)
   MarkedLetter {
     reference,
     writer: letter.writer,
     due: letter.due,
     added_words: handout.added_words[reference],
-    differences: passages.differences(representative, Words(state.text(reference))),
+    differences: passages.differences(representative, Words(text)),
+    text: if letter.stage is :in_review(_) { text } else { none },
   }
 }

@@ -26,6 +26,13 @@ pub type Stage =
   | in_review(HandoutId)  // It had the reply to that handout, and needs one of its own.
   | closed
 
+pub type TaskKind = bundle | review
+
+// The kind of task that an open letter is in.
+pub fn Stage.task_kind(self) -> TaskKind {
+  if self is :in_review(_) { :review } else { :bundle }
+}
+
 pub fn Stage.label(self) -> Str {
   match self {
     :bundled => "bundled"

@@ -70,10 +70,17 @@ fn status(reference: Str) -> Text {
 
 fn collect(drafter: Str) -> Text { send(drafter, `{"op":"collect"}`) }
 
+// Answers the handout that `collect` returned.
+fn reply(drafter: Str, brief: Str, text: Str) -> Text {
+  request = json.object().put("op", "reply").put("handout", member(brief, "handout"))
+  send(drafter, request.put("text", text).finish())
+}
+
 test "a letter is due 30 days after it was received, and survives a power failure" {
   with_server(() => {
     receipt = submit("ann", "Please fix the bridge.")
-    expect receipt == `{"reference":"ann","received":"2020-03-01","due":"2020-03-31","task":1}`
+    expect receipt
+      == `{"reference":"ann","received":"2020-03-01","due":"2020-03-31","task":1,"stage":"bundled"}`
 
     power_loss()
     start([])
@@ -145,6 +152,7 @@ test "each role may send only its own requests" {
       ("dana", `{"op":"submit","reference":"ann","writer":"ann","text":"Hello."}`),
       ("mailroom", `{"op":"collect"}`),
       ("mailroom", `{"op":"release","handout":"1"}`),
+      ("mailroom", `{"op":"reply","handout":"1","text":"No."}`),
     ] {
       expect member(send(name, request), "error") == "forbidden"
     }
@@ -157,8 +165,8 @@ test "the queue lists each bundle, with the most urgent first" {
     _ = submit("bo", parks, "2020-03-01")
     _ = submit("cy", ferry, "2020-03-03")
     listed = [
-      `{"task":2,"due":"2020-03-31","letters":1}`,
-      `{"task":1,"due":"2020-04-01","letters":2}`,
+      `{"task":2,"kind":"bundle","due":"2020-03-31","letters":1}`,
+      `{"task":1,"kind":"bundle","due":"2020-04-01","letters":2}`,
     ]
     expect member(send("dana", `{"op":"queue"}`), "tasks") == "[{listed.join(",")}]"
   })
@@ -204,5 +212,48 @@ test "when two drafters collect at once, only one gets the bundle" {
     briefs = simulate(only: [], () => tasks.map_index(2, i => collect(["dana", "eli"][i])))
     expect briefs.count(brief => member(brief, "task") == "1") == 1
     expect briefs.count(brief => member(brief, "error") == "no_work") == 1
+  })
+}
+
+test "a reply closes the copies, and a personal question comes back with its due date" {
+  with_server(() => {
+    _ = submit("ann", ferry, "2020-03-01")
+    _ = submit("bo", "{ferry} {pension}", "2020-03-02")
+    bundle = collect("dana")
+    _ = submit("cy", ferry, "2020-03-03")
+    expect reply("dana", bundle, "It stays.") == `{"messages":2,"closed":1,"reviews":1}`
+    expect ["ann", "bo", "cy"].map(name => member(status(name), "stage"))
+      == ["closed", "review", "bundled"]
+
+    review = collect("eli")
+    [cover, letter] = review.lines() else panic("a cover and one letter")
+    expect member(cover, "kind") == "review" and member(cover, "due") == "2020-04-01"
+    expect member(cover, "earlier_reply") == "It stays."
+    expect member(letter, "text") == "{ferry} {pension}"
+    expect member(letter, "differences").contains(pension)
+    expect reply("eli", review, "We'll look.") == `{"messages":1,"closed":1,"reviews":0}`
+    expect member(status("bo"), "stage") == "closed"
+  })
+}
+
+test "a letter that races with a collect is closed only if the drafter saw it" {
+  with_server(() => {
+    _ = submit("ann", ferry)
+    (brief, _) =
+      simulate(only: [], () => tasks.all(() => collect("dana"), () => submit("bo", ferry)))
+    _ = reply("dana", brief, "It stays.")
+    expect (member(status("bo"), "stage") == "closed") == brief.contains("bo@example.org")
+  })
+}
+
+test "when a late reply races with another drafter's collect, just one of them wins" {
+  with_server(() => {
+    _ = submit("ann", ferry)
+    brief = collect("dana")
+    scenarios.move_clock(2h)
+    answers =
+      simulate(only: [], () => tasks.all(() => reply("dana", brief, "Yes."), () => collect("eli")))
+    errors = [member(answers.0, "error"), member(answers.1, "error")]
+    expect errors == ["null", "no_work"] or errors == ["not_held", "null"]
   })
 }

@@ -2,7 +2,7 @@
 import json { Json }
 import time
 import ./intake { Submission }
-import ./letters { HandoutId, Letter, Reference, TaskId }
+import ./letters { Body, HandoutId, Letter, Reference, TaskId }
 import ./staff { Role }
 
 // The first line on a connection.
@@ -16,18 +16,20 @@ pub type Request =
   | queue
   | collect
   | release(ReleaseRequest)
+  | reply(ReplyRequest)
 
 pub Request is Json { tag = :member("op") }
 
 pub table is_allowed(role: Role, request: Request) -> Bool {
-  _         | :status(_) or :queue    => true
-  :mailroom | :submit(_)              => true
-  :drafter  | :collect or :release(_) => true
-  _         | _                       => false
+  _         | :status(_) or :queue                 => true
+  :mailroom | :submit(_)                           => true
+  :drafter  | :collect or :release(_) or :reply(_) => true
+  _         | _                                    => false
 }
 
 pub data StatusRequest is Json { reference: Reference }
 pub data ReleaseRequest is Json { handout: HandoutId }
+pub data ReplyRequest is Json { handout: HandoutId, text: Body }
 
 pub data Done is Json { done: Bool = true }
 pub data Failure is Json { error: Text, detail: Text }
@@ -37,8 +39,15 @@ pub data LetterStatus is Json {
   received: time.Date,
   due: time.Date,
   task: TaskId,
+  stage: Text,
 }
 
 pub fn status_of(reference: Reference, letter: Letter) -> LetterStatus {
-  LetterStatus { reference, received: letter.received, due: letter.due, task: letter.task }
+  LetterStatus {
+    reference,
+    received: letter.received,
+    due: letter.due,
+    task: letter.task,
+    stage: letter.stage.label(),
+  }
 }

@@ -1,12 +1,12 @@
 // Keeps the tasks in the order that they're due.
 import json { Json }
 import time
-import ./letters { TaskId }
+import ./letters { TaskId, TaskKind }
 import ./state { State, Task }
 
 const max_listed = 100
 
-pub data TaskSummary is Json { task: TaskId, due: time.Date, letters: Size }
+pub data TaskSummary is Json { task: TaskId, kind: TaskKind, due: time.Date, letters: Size }
 
 // `total` counts every task, though only the first few are listed.
 pub data Listing is Json { total: Size, tasks: List<TaskSummary> }
@@ -14,7 +14,7 @@ pub data Listing is Json { total: Size, tasks: List<TaskSummary> }
 // Call this after a task gains or loses letters. One that has none left leaves the queue.
 pub fn reschedule(edit state: State, id: TaskId) {
   match state.most_urgent_letter(id) {
-    some(letter) => state.tasks.put(id, Task { due: letter.due })
+    some(letter) => state.tasks.put(id, Task { kind: letter.stage.task_kind(), due: letter.due })
     none => state.tasks.remove(id)
   }
 }
@@ -23,6 +23,7 @@ pub fn list(state: State) -> Listing {
   first = state.tasks.all_by(it => it.due).limit(max_listed).to_list()
   tasks = first.map(((id, task)) => TaskSummary {
     task: id,
+    kind: task.kind,
     due: task.due,
     letters: state.letters.all_by(it => it.open).under(id).count(),
   })

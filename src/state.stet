@@ -3,7 +3,7 @@ import json { Json }
 import time
 import server/saved_state
 import server/store
-import ./letters { Body, HandoutId, Letter, Reference, TaskId, Writer }
+import ./letters { Body, HandoutId, Letter, Reference, TaskId, TaskKind, Writer }
 import ./runs { Run }
 
 // The letters that still need work, by their task and then by their due date.
@@ -16,7 +16,7 @@ pub LetterIndexes is store.Indexes<Reference, Letter> {
 }
 
 // A task is stored only while it has open letters.
-pub data Task { due: time.Date }
+pub data Task { kind: TaskKind, due: time.Date }
 
 pub data TaskIndexes { due: store.Index<time.Date> }
 

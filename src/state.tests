@@ -29,7 +29,11 @@ test "a letter can't be removed or given more time" {
 test "a bundle has to be due with its oldest letter" {
   before = two_letters().state
   older = Letter { ..before.letter("ann"), due: day(1) }
-  expect not is_allowed(before, state => state.tasks.put(older.task, Task { due: day(35) }))
+  expect not is_allowed(before, state => state.tasks.put(older.task, Task {
+    kind: :bundle,
+    due: day(35),
+  }))
+
   expect not is_allowed(before, state => state.tasks.remove(older.task))
   expect not is_allowed(before, state => state.letters.insert("cy", older))
   expect is_allowed(before, state => {

@@ -10,10 +10,10 @@ import server/store
 import ./briefs
 import ./handouts
 import ./intake
-import ./letters { TaskId }
 import ./office { Office }
 import ./protocol { Done, Failure, Request, SignIn, Welcome }
 import ./refusal { Refusal }
+import ./replies
 import ./schedule
 import ./staff { Caller, Staff }
 import ./state { database, Handout }
@@ -82,11 +82,13 @@ fn respond(edit connection: Connection, caller: Caller, request: Request, office
       send(edit connection, protocol.status_of(asked.reference, letter))
     }
     :collect => {
-      (task, handout) = database.change(rules.no_caller(), (state, tx) => {
-        handouts.collect(edit state, caller.name, office, tx.now, tx.new_id())
+      (cover, handout) = database.change(rules.no_caller(), (state, tx) => {
+        (task, lent) = handouts.collect(edit state, caller.name, office, tx.now, tx.new_id())
+        (briefs.cover(state, task, lent), lent)
       })
 
-      send_handout(edit connection, task, handout)
+      send(edit connection, cover)
+      send_marked_letters(edit connection, handout)
     }
     :release(asked) => {
       database.change(rules.no_caller(), (state, _) => {
@@ -95,23 +97,24 @@ fn respond(edit connection: Connection, caller: Caller, request: Request, office
 
       send(edit connection, Done {})
     }
+    :reply(reply) => {
+      receipt = database.change(rules.no_caller(), (state, _) => {
+        replies.acknowledge(edit state, caller.name, reply.handout, reply.text)
+      })
+
+      send(edit connection, receipt)
+    }
   }
 }
 
-fn send_handout(edit connection: Connection, task: TaskId, handout: Handout) {
-  send(
-    edit connection,
-    store.read_state(database.state(), state => briefs.cover(state, task, handout)),
-  )
+fn send_marked_letters(edit connection: Connection, handout: Handout) {
   representative = Words(handout.representative)
   for reference, _ in handout.added_words {
-    send(
-      edit connection,
-      store.read_state(
-        database.state(),
-        state => briefs.mark(state, handout, representative, reference),
-      ),
+    marked = store.read_state(
+      database.state(),
+      state => briefs.mark(state, handout, representative, reference),
     )
+    send(edit connection, marked)
   }
 }
 
