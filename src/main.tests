@@ -76,6 +76,13 @@ fn reply(drafter: Str, brief: Str, text: Str) -> Text {
   send(drafter, request.put("text", text).finish())
 }
 
+// The writer and the text of each message that's waiting.
+fn waiting_messages() -> List<Text> {
+  lines = send("mailroom", `{"op":"outbox"}`)
+  expect member(lines, "messages") == "{lines.lines().size - 1}"
+  lines.lines()[1..].map(line => "{member(line, "writer")}: {member(line, "text")}")
+}
+
 test "a letter is due 30 days after it was received, and survives a power failure" {
   with_server(() => {
     receipt = submit("ann", "Please fix the bridge.")
@@ -153,6 +160,8 @@ test "each role may send only its own requests" {
       ("mailroom", `{"op":"collect"}`),
       ("mailroom", `{"op":"release","handout":"1"}`),
       ("mailroom", `{"op":"reply","handout":"1","text":"No."}`),
+      ("dana", `{"op":"outbox"}`),
+      ("dana", `{"op":"sent","handout":"1","writer":"ann"}`),
     ] {
       expect member(send(name, request), "error") == "forbidden"
     }
@@ -255,5 +264,53 @@ test "when a late reply races with another drafter's collect, just one of them w
       simulate(only: [], () => tasks.all(() => reply("dana", brief, "Yes."), () => collect("eli")))
     errors = [member(answers.0, "error"), member(answers.1, "error")]
     expect errors == ["null", "no_work"] or errors == ["not_held", "null"]
+  })
+}
+
+test "each writer's message waits until the mailroom has sent it" {
+  with_server(() => {
+    for name in ["ann", "bo"] { _ = submit(name, ferry) }
+    brief = collect("dana")
+    _ = reply("dana", brief, "It stays.")
+    expect waiting_messages() == ["ann@example.org: It stays.", "bo@example.org: It stays."]
+
+    request = json.object().put("op", "sent").put("handout", member(brief, "handout"))
+    sent = request.put("writer", "ann@example.org").finish()
+    expect send("mailroom", sent) == `{"removed":true}`
+    expect send("mailroom", sent) == `{"removed":false}`
+    expect waiting_messages() == ["bo@example.org: It stays."]
+  })
+}
+
+// This runs many times, each with a different crash, power loss or disk fault inside `simulate`.
+test "whatever fails, a confirmed letter is kept, and a retry doesn't add it twice" {
+  with_server(() => {
+    _ = submit("ann", ferry)
+    receipt = simulate(() => submit("bo", ferry))
+    reconnect_all()
+    if member(receipt, "stage") == "bundled" { expect status("bo") == receipt }
+
+    expect member(submit("bo", ferry), "task") == "1"
+    expect member(collect("dana"), "letters") == "2"
+  })
+}
+
+test "whatever fails, a reply happens whole or not at all, and a retry doesn't repeat it" {
+  with_server(() => {
+    _ = submit("ann", ferry)
+    _ = submit("bo", "{ferry} {pension}")
+    brief = collect("dana")
+    first_try = simulate(() => reply("dana", brief, "It stays."))
+    reconnect_all()
+
+    receipt = `{"messages":2,"closed":1,"reviews":1}`
+    messages: List<Text> = ["ann@example.org: It stays.", "bo@example.org: It stays."]
+    stages = ["ann", "bo"].map(name => member(status(name), "stage"))
+    was_saved = stages == ["closed", "review"] and waiting_messages() == messages
+    was_dropped = stages == ["bundled", "bundled"] and waiting_messages().is_empty()
+    expect was_saved or (was_dropped and first_try != receipt)
+
+    expect reply("dana", brief, "It stays.") == receipt
+    expect waiting_messages() == messages
   })
 }

@@ -3,6 +3,7 @@ import json { Json }
 import time
 import ./intake { Submission }
 import ./letters { Body, HandoutId, Letter, Reference, TaskId }
+import ./outbox { MessageId }
 import ./staff { Role }
 
 // The first line on a connection.
@@ -17,12 +18,14 @@ pub type Request =
   | collect
   | release(ReleaseRequest)
   | reply(ReplyRequest)
+  | outbox(OutboxRequest)
+  | sent(MessageId)
 
 pub Request is Json { tag = :member("op") }
 
 pub table is_allowed(role: Role, request: Request) -> Bool {
   _         | :status(_) or :queue                 => true
-  :mailroom | :submit(_)                           => true
+  :mailroom | :submit(_) or :outbox(_) or :sent(_) => true
   :drafter  | :collect or :release(_) or :reply(_) => true
   _         | _                                    => false
 }
@@ -30,9 +33,14 @@ pub table is_allowed(role: Role, request: Request) -> Bool {
 pub data StatusRequest is Json { reference: Reference }
 pub data ReleaseRequest is Json { handout: HandoutId }
 pub data ReplyRequest is Json { handout: HandoutId, text: Body }
+pub data OutboxRequest is Json { after: MessageId? }
 
 pub data Done is Json { done: Bool = true }
+pub data Sent is Json { removed: Bool }
 pub data Failure is Json { error: Text, detail: Text }
+
+// `messages` is the number of lines that follow, and `total` counts the whole outbox.
+pub data OutboxPage is Json { total: Size, messages: Size }
 
 pub data LetterStatus is Json {
   reference: Reference,

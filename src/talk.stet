@@ -11,7 +11,8 @@ import ./briefs
 import ./handouts
 import ./intake
 import ./office { Office }
-import ./protocol { Done, Failure, Request, SignIn, Welcome }
+import ./outbox { MessageId }
+import ./protocol { Done, Failure, OutboxPage, Request, Sent, SignIn, Welcome }
 import ./refusal { Refusal }
 import ./replies
 import ./schedule
@@ -104,6 +105,11 @@ fn respond(edit connection: Connection, caller: Caller, request: Request, office
 
       send(edit connection, receipt)
     }
+    :outbox(asked) => send_messages(edit connection, asked.after)
+    :sent(id) => {
+      removed = database.change(rules.no_caller(), (state, _) => outbox.mark_sent(edit state, id))
+      send(edit connection, Sent { removed })
+    }
   }
 }
 
@@ -115,6 +121,15 @@ fn send_marked_letters(edit connection: Connection, handout: Handout) {
       state => briefs.mark(state, handout, representative, reference),
     )
     send(edit connection, marked)
+  }
+}
+
+fn send_messages(edit connection: Connection, after: MessageId?) {
+  snapshot = database.state()
+  keys = outbox.page(snapshot, after)
+  send(edit connection, OutboxPage { total: snapshot.outbox.size(), messages: keys.size })
+  for key in keys {
+    send(edit connection, store.read_state(copy snapshot, state => outbox.outgoing(state, key)))
   }
 }
 
