@@ -101,7 +101,51 @@ pub State is saved_state.Stored {
       })
 
     tx.guard_rule("a task is due with its earliest open letter", tasks_are_on_time)
+
+    only_answered_change = after.letters.all_changes(before.letters, (reference, was, _) => {
+      was is not some(letter) or is_answered(before, after, reference, letter)
+    })
+
+    tx.guard_rule(
+      "a letter changes only when a handout that has it is answered",
+      only_answered_change,
+    )
+
+    additions_are_reviewed = after.letters.all_changes(before.letters, (reference, was, now) => {
+      was is not some(letter)
+        or not before.needs_review(reference, letter)
+        or now?.stage is some(:in_review(_))
+    })
+
+    tx.guard_rule("a letter that's above the threshold goes to review", additions_are_reviewed)
+
+    handouts_are_fixed = after.handouts.all_changes(before.handouts, (_, was, now) => {
+      match (was, now) {
+        (some(first), some(second)) => if first.id == second.id {
+          second == Handout { ..first, expires: second.expires }
+        } else {
+          first.expires <= tx.now
+        }
+        else => true
+      }
+    })
+
+    tx.guard_rule("a handout is only renewed, or replaced after its lease", handouts_are_fixed)
   }
+}
+
+// Whether the letter was in a handout, and this change left a message about that for its writer.
+fn is_answered(before: State, after: State, reference: Reference, letter: Letter) -> Bool {
+  before.handouts.read(letter.task, handout => {
+    handout.added_words.has(reference) and after.outbox.has((handout.id, letter.writer))
+  }) == true
+}
+
+fn State.needs_review(self, reference: Reference, letter: Letter) -> Bool {
+  letter.stage is :bundled
+    and @handouts.read(letter.task, handout => {
+      handout.added_words.get(reference) is some(added) and added > handout.threshold
+    }) == true
 }
 
 // ## Lookups by a key that was itself stored

@@ -1,9 +1,11 @@
 // These tests break each rule in `State.rules` on purpose, which the requests never do.
 import ./desk { day, Desk }
-import ./samples { ferry }
+import ./refusal { Refusal }
+import ./replies
+import ./samples { ferry, pension }
 import ./schedule
 
-fn is_allowed(before: State, make_edit: fn(edit State)) -> Bool {
+fn is_allowed(before: State, make_edit: fn(edit State) fails Refusal) -> Bool {
   var after = copy before, tx = saved_state.fake_tx("", Moment.epoch())
   make_edit(edit after)
   saved_state.run_rules(before, after, edit tx)
@@ -13,7 +15,7 @@ fn is_allowed(before: State, make_edit: fn(edit State)) -> Bool {
 fn two_letters() -> Desk {
   var desk = Desk {}
   _ = desk.submit("ann", ferry, received: 0)
-  _ = desk.submit("bo", ferry, received: 5)
+  _ = desk.submit("bo", "{ferry} {pension}", received: 5)
   desk
 }
 
@@ -40,4 +42,44 @@ test "a bundle has to be due with its oldest letter" {
     state.letters.insert("cy", older)
     schedule.reschedule(edit state, older.task)
   })
+}
+
+// Whether the rules allow a reply to Ann and Bo, followed by this edit. Cy wrote after the handout.
+fn is_allowed_with_reply(make_edit: fn(edit State, Handout)) -> Bool {
+  var desk = two_letters()
+  handout = desk.collect("dana")
+  _ = desk.submit("cy", ferry, received: 9)
+  is_allowed(desk.state, state => {
+    _ = replies.acknowledge(edit state, "dana", handout.id, "It stays.")
+    make_edit(edit state, handout)
+  })
+}
+
+fn close(edit state: State, reference: Reference) {
+  letter = state.letter(reference)
+  state.letters.put(reference, Letter { ..letter, stage: :closed })
+  schedule.reschedule(edit state, letter.task)
+}
+
+test "a reply can't close a late letter, skip a review or leave out a message" {
+  expect is_allowed_with_reply((_, _) => {})
+  expect not is_allowed_with_reply((state, handout) => {
+    state.outbox.insert((handout.id, "cy"), Message { letters: ["cy"] })
+    close(edit state, "cy")
+  })
+
+  expect not is_allowed_with_reply((state, _) => close(edit state, "bo"))
+  expect not is_allowed_with_reply((state, handout) => state.outbox.remove((handout.id, "ann")))
+}
+
+test "a handout can't gain a letter, or be taken over during its lease" {
+  var desk = two_letters()
+  handout = desk.collect("dana")
+  renewed = Handout { ..handout, expires: handout.expires + 1h }
+  var larger = copy handout
+  larger.added_words["cy"] = 0
+  taken = Handout { ..handout, id: "other", drafter: "eli" }
+  expect is_allowed(desk.state, state => state.handouts.put(TaskId(1), renewed))
+  expect not is_allowed(desk.state, state => state.handouts.put(TaskId(1), larger))
+  expect not is_allowed(desk.state, state => state.handouts.put(TaskId(1), taken))
 }
