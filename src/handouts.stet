@@ -6,8 +6,9 @@ import ./refusal { Refusal }
 import ./state { Handout, State }
 import ./words { Words }
 
-// Other changes wait while a handout's letters are compared, so this limits the text involved.
-const max_compared_bytes = 32 << 20
+// Other changes wait while a handout's letters are compared, so that has a limit. It's on time and
+// not on size, because a diff of very repetitive texts is some 30 times slower than a usual one.
+const usual_time_limit = 2s
 
 // Hands out the most urgent task that nobody holds. A drafter who already has one gets it again
 // with a new lease, so a client can safely retry.
@@ -17,6 +18,7 @@ pub fn collect(
   office: Office,
   now: Moment,
   new_id: HandoutId,
+  time_limit: Duration = usual_time_limit,
 ) -> (TaskId, Handout) {
   expires = now + office.lease
   if state.handouts.find(it => it.drafter, drafter) is some((task, held)) {
@@ -33,7 +35,13 @@ pub fn collect(
     expires,
     representative,
     threshold: office.threshold,
-    added_words: compare_letters(state, task, Words(representative), office.handout_letters),
+    added_words: compare_letters(
+      state,
+      task,
+      Words(representative),
+      office.handout_letters,
+      time_limit,
+    ),
   }
 
   state.handouts.put(task, handout)  // This ends any handout whose lease has run out.
@@ -78,13 +86,13 @@ fn compare_letters(
   task: TaskId,
   representative: Words,
   max_letters: Int,
+  time_limit: Duration,
 ) -> Map<Reference, Int> {
-  var added_words = Map<Reference, Int>(), compared_bytes = 0
+  deadline = Clock.monotonic() + time_limit
+  var added_words = Map<Reference, Int>()
   for reference in state.letters.all_by(it => it.open).under(task).limit(max_letters).keys() {
-    text = state.text(reference)
-    compared_bytes += text.size + representative.text.size
-    if compared_bytes > max_compared_bytes { break }
-    added_words[reference] = passages.added_words(representative, Words(text))
+    added_words[reference] = passages.added_words(representative, Words(state.text(reference)))
+    if Clock.monotonic() >= deadline { break }
   }
 
   added_words

@@ -49,3 +49,9 @@ test "a bundle that's too large goes out in parts, starting with its most urgent
   desk.office.handout_letters = 1
   expect desk.collect("dana").added_words.keys() == ["cy"]
 }
+
+test "a handout has its most urgent letter even if there's no time to compare more" {
+  var desk = two_bundles()
+  (_, handout) = collect(edit desk.state, "dana", desk.office, desk.now, "h1", time_limit: 0s)
+  expect handout.added_words.keys() == ["cy"]
+}
