@@ -1,0 +1,127 @@
+// Runs the built server on the largest bundle and the largest letters, over real sockets.
+//
+// It starts in an empty folder, with the program's path in PROGRAM and a free port in PORT.
+import exec
+import json
+import net
+import random
+import settings
+import tasks
+import server/listener { Connection }
+
+const token = "a-token-for-this-test"
+const largest_text = 64 << 10
+const clients = 16
+
+fn check(holds: Bool, what: Str) {
+  if not holds { panic("expected that {what}") }
+}
+
+fn receive(edit connection: Connection) -> json.Tree {
+  json.parse(connection.read_line(1 << 20)).root().tree()
+}
+
+fn ask(edit connection: Connection, request: Str) -> json.Tree {
+  connection.send("{request}\n")
+  receive(edit connection)
+}
+
+fn signed_in(socket: net.Conn, role: Str) -> Connection {
+  var connection = listener.wrap_outgoing(socket.id(), 60s)
+  _ = ask(edit connection, json.object().put("role", role).put("token", token).finish())
+  connection
+}
+
+// Submits the texts from several clients at once, and checks that they all join one bundle.
+fn submit_all(port: net.Port, name: Str, texts: [Text]) {
+  bundles = tasks.map_index(clients, client => {
+    socket = net.connect("127.0.0.1", port)
+    var connection = signed_in(socket, "mailroom"), seen = List<Int>()
+    for i in client..texts.size by clients {
+      request = json.object().put("op", "submit").put("reference", "{name}{i}")
+      line = request.put("writer", "{name}{i}").put("text", texts[i]).finish()
+      seen.push_unique(ask(edit connection, line).at("task").int())
+    }
+
+    seen
+  })
+
+  check(bundles.all(seen => seen.size == 1 and seen == bundles[0]), "{name} makes one bundle")
+}
+
+data Totals { messages: Int = 0, closed: Int = 0, reviews: Int = 0 }
+
+// Answers every task with the longest reply, and adds up the receipts.
+fn answer_all(port: net.Port) -> Totals {
+  socket = net.connect("127.0.0.1", port)
+  var connection = signed_in(socket, "drafter"), totals = Totals {}
+  loop {
+    cover = ask(edit connection, `{"op":"collect"}`)
+    if cover.at("error").as_text() == "no_work" { return totals }
+    for _ in 0..cover.at("letters").int() { _ = receive(edit connection).at("reference").text() }
+
+    request = json.object().put("op", "reply").put("handout", cover.at("handout").text())
+    receipt = ask(edit connection, request.put("text", "x".repeat(largest_text)).finish())
+    totals.messages += receipt.at("messages").int()
+    totals.closed += receipt.at("closed").int()
+    totals.reviews += receipt.at("reviews").int()
+  }
+}
+
+fn numbered(prefix: Str, count: Size) -> Text {
+  List.filled_by(count, i => "{prefix}{i}").join(" ")
+}
+
+// One more letter than fits in a handout, and a personal addition in every hundredth.
+fn try_largest_bundle(port: net.Port) {
+  campaign = numbered("word", 300)
+  texts = List.filled_by(
+    10_001,
+    i => "{campaign} {numbered("own{i}x", if i % 100 == 50 { 30 } else { 3 })}",
+  )
+  submit_all(port, "copy", texts)
+  expected = Totals { messages: 10_101, closed: 10_001, reviews: 100 }
+  check(answer_all(port) == expected, "each copy is answered, and each addition reviewed")
+}
+
+// The longest texts, with only two different words, which is the slowest kind to compare.
+fn try_slowest_letters(port: net.Port) {
+  var rng = random.new(1)
+  texts = List.filled_by(64, _ => {
+    List.filled_by(largest_text / 2, _ => if rng.below(2) == 0 { "a " } else { "b " }).join("")
+  })
+
+  submit_all(port, "long", texts)
+  check(answer_all(port).closed == texts.size, "each long letter is closed")
+}
+
+fn try_outbox(port: net.Port) {
+  socket = net.connect("127.0.0.1", port)
+  var connection = signed_in(socket, "mailroom")
+  check(ask(edit connection, `{"op":"outbox"}`).at("messages").int() == 100, "a page is full")
+  for _ in 0..100 {
+    check(receive(edit connection).at("text").text().size == largest_text, "a message is whole")
+  }
+}
+
+fn main() {
+  program = Env.get("PROGRAM") else panic("PROGRAM isn't set")
+  port = settings.port("PORT") else panic("PORT isn't set")
+  command = exec.any_program(program, ["--listen", "127.0.0.1:{port}"])
+  tokens = [
+    exec.EnvVar { name: "MAILROOM_TOKENS", value: "mailroom:a-token-for-this-test" },
+    exec.EnvVar { name: "DRAFTER_TOKENS", value: "dana:a-token-for-this-test" },
+  ]
+  :started(server) = exec.start(command, exec.Start {
+    output: :pipe,
+    error: :inherit,
+    settings: tokens,
+  }) else panic("the server didn't start")
+
+  if Exec.stream(server, :output)?.next() is none { panic("the server didn't start") }
+
+  try_largest_bundle(port)
+  try_slowest_letters(port)
+  try_outbox(port)
+  check(exec.stop(server, :term, 20s) is :exited(0), "the server stops cleanly")
+}
