@@ -2,7 +2,7 @@
 import time
 import ./handouts
 import ./intake { Submission }
-import ./letters { Letter }
+import ./letters { Letter, Reference }
 import ./office { Office }
 import ./replies
 import ./state { Handout, Receipt, State }
@@ -30,6 +30,15 @@ pub fn Desk.collect(edit self, drafter: Str) -> Handout {
   handouts.collect(edit @state, drafter, @office, @now, "h{@id_count.zero_pad(4)}").1
 }
 
-pub fn Desk.reply(edit self, handout: Handout, text: Str = "Thank you for writing.") -> Receipt {
-  replies.acknowledge(edit @state, handout.drafter, handout.id, text)
+pub fn Desk.reply(
+  edit self,
+  handout: Handout,
+  text: Str = "Thank you for writing.",
+  review: List<Reference> = [],
+) -> Receipt {
+  replies.acknowledge(edit @state, handout.drafter, replies.Acknowledgment {
+    handout: handout.id,
+    text,
+    review,
+  })
 }

@@ -2,8 +2,9 @@
 import json { Json }
 import time
 import ./intake { Submission }
-import ./letters { Body, HandoutId, Letter, Reference, TaskId }
+import ./letters { HandoutId, Letter, Reference, TaskId }
 import ./outbox { MessageId }
+import ./replies { Acknowledgment }
 import ./staff { Role }
 
 // The first line on a connection.
@@ -17,7 +18,7 @@ pub type Request =
   | queue
   | collect
   | release(ReleaseRequest)
-  | reply(ReplyRequest)
+  | reply(Acknowledgment)
   | outbox(OutboxRequest)
   | sent(MessageId)
 
@@ -32,7 +33,6 @@ pub table is_allowed(role: Role, request: Request) -> Bool {
 
 pub data StatusRequest is Json { reference: Reference }
 pub data ReleaseRequest is Json { handout: HandoutId }
-pub data ReplyRequest is Json { handout: HandoutId, text: Body }
 pub data OutboxRequest is Json { after: MessageId? }
 
 pub data Done is Json { done: Bool = true }

@@ -1,26 +1,47 @@
 // Acknowledges a handout with a reply. That makes a message for each writer, and either closes each
 // letter or returns it to the queue for individual review.
+import json { Json }
 import ./handouts
 import ./letters { Body, HandoutId, Reference, Writer }
 import ./refusal { Refusal }
 import ./schedule
 import ./state { Handout, Message, Receipt, Reply, State }
 
+pub data Acknowledgment is Json {
+  handout: HandoutId,
+  text: Body,
+
+  // Letters that the drafter wants reviewed, however few words they add. Just a "not" can reverse
+  // what a letter asks for.
+  review: List<Reference> = [],
+}
+
 // Sending the same reply again changes nothing, so a client can safely retry.
-pub fn acknowledge(edit state: State, drafter: Str, id: HandoutId, text: Body) -> Receipt {
+pub fn acknowledge(edit state: State, drafter: Str, acknowledgment: Acknowledgment) -> Receipt {
+  Acknowledgment { handout: id, text, review } = acknowledgment
   if state.replies.get(id) is some(earlier) {
-    if earlier.drafter != drafter or earlier.text != text { fail Refusal.already_answered }
+    is_repeat = earlier.drafter == drafter and earlier.text == text and earlier.flagged == review
+    if not is_repeat { fail Refusal.already_answered }
     return earlier.receipt
   }
 
   (task, handout) = handouts.held_by(state, drafter, id)
+  if not review.all(reference => handout.added_words.has(reference)) { fail Refusal.not_in_handout }
+
   messages = queue_messages(edit state, handout)
-  reviews = settle_letters(edit state, handout)
+  reviews = settle_letters(edit state, handout, Set.of(review))
   state.handouts.remove(task)
   schedule.reschedule(edit state, task)
 
   receipt = Receipt { messages, closed: handout.added_words.size - reviews, reviews }
-  state.replies.insert(id, Reply { drafter, text, representative: handout.representative, receipt })
+  state.replies.insert(id, Reply {
+    drafter,
+    text,
+    flagged: review,
+    representative: handout.representative,
+    receipt,
+  })
+
   receipt
 }
 
@@ -39,11 +60,12 @@ fn queue_messages(edit state: State, handout: Handout) -> Size {
 }
 
 // Returns the number of letters that went to review.
-fn settle_letters(edit state: State, handout: Handout) -> Int {
+fn settle_letters(edit state: State, handout: Handout, flagged: Set<Reference>) -> Int {
   var reviews = 0
   for reference, added_words in handout.added_words {
     var letter = state.letter(reference)
-    if letter.stage is :bundled and added_words > handout.threshold {
+    is_above_threshold = letter.stage is :bundled and added_words > handout.threshold
+    if is_above_threshold or flagged.has(reference) {
       letter.stage = :in_review(handout.id)
       letter.task = state.new_task_id()
       state.letters.put(reference, letter)

@@ -66,6 +66,24 @@ test "so is one that arrives alone, after its campaign was answered" {
   expect desk.reply(desk.collect("dana")) == Receipt { messages: 1, closed: 0, reviews: 1 }
 }
 
+test "a drafter can send a letter to review for a short change" {
+  var desk = desk_with([("bo", ferry.replace("Please keep", "Please do not keep"))])
+  handout = desk.collect("dana")
+  _ = desk.submit("cy", ferry)
+  expect desk.reply(handout, review: ["cy"]) fails Refusal.not_in_handout
+  expect desk.reply(handout, review: ["bo", "bo"]) == Receipt { messages: 2, closed: 1, reviews: 1 }
+  expect desk.reply(handout) fails Refusal.already_answered
+  expect stage(desk, "bo") == "review"
+}
+
+test "a review can be kept open, after a reply that doesn't settle it" {
+  var desk = desk_with([("bo", "{ferry} {pension}")])
+  _ = desk.reply(desk.collect("dana"))
+  expect desk.reply(desk.collect("dana"), "We're looking into it.", ["bo"]).reviews == 1
+  expect schedule.list(desk.state).tasks.map(task => task.due) == [day(31)]
+  expect desk.reply(desk.collect("dana")).closed == 1
+}
+
 test "a writer with two letters in a bundle gets one message" {
   var desk = desk_with([("ann.2", ferry)])
   expect desk.reply(desk.collect("dana")) == Receipt { messages: 1, closed: 2, reviews: 0 }

@@ -47,7 +47,13 @@ pub HandoutIndexes is store.Indexes<TaskId, Handout> {
 pub data Receipt is Json { messages: Int, closed: Int, reviews: Int }
 
 // Its key is the handout that it answered, whose representative text it keeps for the reviews.
-pub data Reply { drafter: Text, text: Body, representative: Text, receipt: Receipt }
+pub data Reply {
+  drafter: Text,
+  text: Body,
+  flagged: List<Reference>,
+  representative: Text,
+  receipt: Receipt,
+}
 
 // A reply that's still to be sent to one writer, and which of their letters it answers.
 pub data Message { letters: List<Reference> }

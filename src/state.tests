@@ -50,7 +50,11 @@ fn is_allowed_with_reply(make_edit: fn(edit State, Handout)) -> Bool {
   handout = desk.collect("dana")
   _ = desk.submit("cy", ferry, received: 9)
   is_allowed(desk.state, state => {
-    _ = replies.acknowledge(edit state, "dana", handout.id, "It stays.")
+    _ = replies.acknowledge(edit state, "dana", replies.Acknowledgment {
+      handout: handout.id,
+      text: "It stays.",
+    })
+
     make_edit(edit state, handout)
   })
 }

@@ -98,9 +98,9 @@ fn respond(edit connection: Connection, caller: Caller, request: Request, office
 
       send(edit connection, Done {})
     }
-    :reply(reply) => {
+    :reply(acknowledgment) => {
       receipt = database.change(rules.no_caller(), (state, _) => {
-        replies.acknowledge(edit state, caller.name, reply.handout, reply.text)
+        replies.acknowledge(edit state, caller.name, acknowledgment)
       })
 
       send(edit connection, receipt)
