@@ -20,6 +20,22 @@ pub fn collect(
   new_id: HandoutId,
   time_limit: Duration = usual_time_limit,
 ) -> (TaskId, Handout) {
+  spec before = old state
+
+  // A handout has only letters that were open in its task when it was first collected.
+  claim if succeeds {
+    is_renewal(before, result.0, result.1) or are_open_in(before, result.0, result.1.added_words)
+  }
+
+  claim if succeeds {
+    is_renewal(before, result.0, result.1) or result.1.threshold == office.threshold
+  }
+
+  claim if succeeds {
+    state.handouts.row(result.0) == result.1
+      and state.handouts.differs_only_at(before.handouts, result.0)
+  }
+
   expires = now + office.lease
   if state.handouts.find(it => it.drafter, drafter) is some((task, held)) {
     renewed = Handout { ..held, expires }
@@ -88,12 +104,34 @@ fn compare_letters(
   max_letters: Int,
   time_limit: Duration,
 ) -> Map<Reference, Int> {
+  claim are_open_in(state, task, result)
+
   deadline = Clock.monotonic() + time_limit
   var added_words = Map<Reference, Int>()
-  for reference in state.letters.all_by(it => it.open).under(task).limit(max_letters).keys() {
+  references = state.letters.all_by(it => it.open).under(task).limit(max_letters).keys()
+  prove every each in references {
+    state.letters.row(each) is some(letter) and letter.is_open_in(task)
+  }
+
+  for reference in references {
+    invariant are_open_in(state, task, added_words)
+
     added_words[reference] = passages.added_words(representative, Words(state.text(reference)))
     if Clock.monotonic() >= deadline { break }
   }
 
   added_words
+}
+
+// ## Terms for the claims
+
+spec fn are_open_in(state: State, task: TaskId, added_words: Map<Reference, Int>) -> Bool {
+  every reference, _ in added_words {
+    state.letters.row(reference) is some(letter) and letter.is_open_in(task)
+  }
+}
+
+spec fn is_renewal(before: State, task: TaskId, handout: Handout) -> Bool {
+  before.handouts.row(task) is some(earlier)
+    and handout == Handout { ..earlier, expires: handout.expires }
 }

@@ -23,6 +23,8 @@ pub fn submit(
   office: Office,
   today: time.Date,
 ) -> Letter {
+  claim if (old state).delays_no_letter() { state.delays_no_letter() }
+
   Submission { reference, writer, text, .. } = submission
   if state.letters.get(reference) is some(known) {
     is_repeat = known.writer == writer

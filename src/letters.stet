@@ -44,4 +44,8 @@ pub fn Stage.label(self) -> Str {
 // Its text is stored apart, since that's large and never changes.
 pub data Letter { writer: Writer, received: time.Date, due: time.Date, task: TaskId, stage: Stage }
 
+pub spec fn Letter.is_open_in(self, task: TaskId) -> Bool {
+  @task == task and @stage is not :closed
+}
+
 fn is_reference(text: Str) -> Bool { 1 <= text.size <= 64 and text.bytes.all(c => c is '!'..='~') }

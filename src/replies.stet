@@ -2,7 +2,7 @@
 // letter or returns it to the queue for individual review.
 import json { Json }
 import ./handouts
-import ./letters { Body, HandoutId, Reference, Writer }
+import ./letters { Body, HandoutId, Reference, TaskId, Writer }
 import ./refusal { Refusal }
 import ./schedule
 import ./state { Handout, Message, Receipt, Reply, State }
@@ -18,6 +18,39 @@ pub data Acknowledgment is Json {
 
 // Sending the same reply again changes nothing, so a client can safely retry.
 pub fn acknowledge(edit state: State, drafter: Str, acknowledgment: Acknowledgment) -> Receipt {
+  spec before = old state
+
+  // **Late letters.** A letter that wasn't in the handout is left exactly as it was.
+  claim every reference: Reference {
+    state.letters.row(reference) == before.letters.row(reference) or any task: TaskId {
+      before.handouts.row(task) is some(lent)
+        and lent.id == acknowledgment.handout
+        and lent.added_words.has(reference)
+    }
+  }
+
+  // **Reviews and messages.** A first reply settles each letter that was, and tells its writer.
+  claim if succeeds and before.replies.row(acknowledgment.handout) is none {
+    every task: TaskId {
+      if before.handouts.row(task) is some(lent) and lent.id == acknowledgment.handout {
+        every reference, _ in lent.added_words {
+          is_settled(before, state, lent, reference, acknowledgment.review.has(reference))
+            and has_message(before, state, lent, reference)
+        }
+      }
+    }
+  }
+
+  // **Retries.** A handout that already has a reply changes nothing, and nor does a refusal.
+  claim if fails or before.replies.row(acknowledgment.handout) is not none {
+    identical(state, before)
+  }
+
+  claim if succeeds { state.replies.row(acknowledgment.handout) is not none }
+
+  // **Due dates.** The reviews, and the letters that stay in the bundle, are queued in time.
+  claim if before.delays_no_letter() { state.delays_no_letter() }
+
   Acknowledgment { handout: id, text, review } = acknowledgment
   if state.replies.get(id) is some(earlier) {
     is_repeat = earlier.drafter == drafter and earlier.text == text and earlier.flagged == review
@@ -47,12 +80,28 @@ pub fn acknowledge(edit state: State, drafter: Str, acknowledgment: Acknowledgme
 
 // A writer who has several letters in the handout gets one message. Returns the number of writers.
 fn queue_messages(edit state: State, handout: Handout) -> Size {
+  claim every reference, _ in handout.added_words {
+    has_message(old state, state, handout, reference)
+  }
+
   var by_writer = Map<Writer, List<Reference>>()
   for reference, _ in handout.added_words {
+    invariant every done, _ in handout.added_words {
+      _rest.has(done)
+        or (state.letters.row(done) is some(letter)
+          and by_writer.get(letter.writer) is some(listed)
+          and listed.has(done))
+    }
+
     by_writer.get_or_insert(state.letter(reference).writer, []).push(reference)
   }
 
   for writer, references in by_writer {
+    invariant every done, listed in by_writer {
+      _rest.has(done)
+        or (state.outbox.row((handout.id, done)) is some(message) and message.letters == listed)
+    }
+
     state.outbox.insert((handout.id, writer), Message { letters: references })
   }
 
@@ -61,8 +110,27 @@ fn queue_messages(edit state: State, handout: Handout) -> Size {
 
 // Returns the number of letters that went to review.
 fn settle_letters(edit state: State, handout: Handout, flagged: Set<Reference>) -> Int {
+  claim every reference: Reference {
+    if handout.added_words.has(reference) {
+      is_settled(old state, state, handout, reference, flagged.has(reference))
+    } else {
+      state.letters.row(reference) == (old state).letters.row(reference)
+    }
+  }
+
+  claim if (old state).delays_no_letter() { state.delays_no_letter() }
+
   var reviews = 0
   for reference, added_words in handout.added_words {
+    invariant if (old state).delays_no_letter() { state.delays_no_letter() }
+    invariant every other: Reference {
+      if handout.added_words.has(other) and not _rest.has(other) {
+        is_settled(old state, state, handout, other, flagged.has(other))
+      } else {
+        state.letters.row(other) == (old state).letters.row(other)
+      }
+    }
+
     var letter = state.letter(reference)
     is_above_threshold = letter.stage is :bundled and added_words > handout.threshold
     if is_above_threshold or flagged.has(reference) {
@@ -78,4 +146,28 @@ fn settle_letters(edit state: State, handout: Handout, flagged: Set<Reference>) 
   }
 
   reviews
+}
+
+// ## Terms for the claims
+
+// The letter keeps its due date. It's in review if the drafter flagged it, or if it was in a bundle
+// and added more than the threshold. Otherwise it's closed.
+spec fn is_settled(
+  before: State,
+  after: State,
+  lent: Handout,
+  reference: Reference,
+  is_flagged: Bool,
+) -> Bool {
+  was = before.letters.row(reference) else return false
+  now = after.letters.row(reference) else return false
+  added = lent.added_words.get(reference) else return false
+  needs_review = is_flagged or (was.stage is :bundled and added > lent.threshold)
+  now.due == was.due
+    and if needs_review { now.stage is :in_review(_) } else { now.stage is :closed }
+}
+
+spec fn has_message(before: State, after: State, lent: Handout, reference: Reference) -> Bool {
+  letter = before.letters.row(reference) else return false
+  after.outbox.row((lent.id, letter.writer)) is some(message) and message.letters.has(reference)
 }

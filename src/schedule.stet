@@ -1,7 +1,7 @@
 // Keeps the tasks in the order that they're due.
 import json { Json }
 import time
-import ./letters { TaskId, TaskKind }
+import ./letters { Reference, TaskId, TaskKind }
 import ./state { State, Task }
 
 const max_listed = 100
@@ -13,6 +13,13 @@ pub data Listing is Json { total: Size, tasks: List<TaskSummary> }
 
 // Call this after a task gains or loses letters. One that has none left leaves the queue.
 pub fn reschedule(edit state: State, id: TaskId) {
+  claim state.tasks.differs_only_at((old state).tasks, id)
+  claim every reference: Reference {
+    if state.letters.row(reference) is some(letter) and letter.is_open_in(id) {
+      state.tasks.row(id) is some(task) and task.due <= letter.due
+    }
+  }
+
   match state.most_urgent_letter(id) {
     some(letter) => state.tasks.put(id, Task { kind: letter.stage.task_kind(), due: letter.due })
     none => state.tasks.remove(id)

@@ -98,7 +98,9 @@ pub State is saved_state.Stored {
       was is none or now?.due == was?.due
     })
 
-    tx.guard_rule("a letter is never removed, and its due date never changes", dates_are_fixed)
+    kept_dates =
+      tx.keeps_rule("a letter is never removed, and its due date never changes", dates_are_fixed)
+    proved require kept_dates
 
     tasks_are_on_time = after.tasks.all_changes(before.tasks, (id, _, _) => after.is_on_time(id))
       and after.letters.all_changes(before.letters, (_, was, now) => {
@@ -107,6 +109,11 @@ pub State is saved_state.Stored {
       })
 
     tx.guard_rule("a task is due with its earliest open letter", tasks_are_on_time)
+
+    // No letter waits in a task that's due after it, whichever request made the change.
+    if not tx.skips_proof {
+      proved require if before.delays_no_letter() { after.delays_no_letter() }
+    }
 
     only_answered_change = after.letters.all_changes(before.letters, (reference, was, _) => {
       was is not some(letter) or is_answered(before, after, reference, letter)
@@ -180,9 +187,35 @@ pub fn State.new_task_id(edit self) -> TaskId {
 }
 
 pub fn State.most_urgent_letter(self, id: TaskId) -> Letter? {
-  @letters.all_by(it => it.open).under(id).limit(1).values().first()
+  claim if result is some(first) {
+    first.is_open_in(id) and any key: Reference { @letters.row(key) == first }
+  }
+
+  claim every reference: Reference {
+    if @letters.row(reference) is some(letter) and letter.is_open_in(id) { result is not none }
+  }
+
+  claim every reference: Reference {
+    if @letters.row(reference) is some(letter) and letter.is_open_in(id) and result is some(first) {
+      first.due <= letter.due
+    }
+  }
+
+  most_urgent = try @letters.all_by(it => it.open).under(id).limit(1).keys().first()
+  @letters.get(most_urgent)
 }
 
 fn State.is_on_time(self, id: TaskId) -> Bool {
   @tasks.get(id)?.due == @most_urgent_letter(id)?.due
 }
+
+// Every open letter's task is in the queue, and is due no later than the letter.
+pub spec fn State.delays_no_letter(self) -> Bool {
+  every reference: Reference {
+    if @letters.row(reference) is some(letter) and letter.stage is not :closed {
+      @tasks.row(letter.task) is some(task) and task.due <= letter.due
+    }
+  }
+}
+
+pub proof fn new_state_delays_no_letter() { claim State {}.delays_no_letter() }
