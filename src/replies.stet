@@ -122,7 +122,6 @@ fn settle_letters(edit state: State, handout: Handout, flagged: Set<Reference>) 
 
   var reviews = 0
   for reference, added_words in handout.added_words {
-    invariant if (old state).delays_no_letter() { state.delays_no_letter() }
     invariant every other: Reference {
       if handout.added_words.has(other) and not _rest.has(other) {
         is_settled(old state, state, handout, other, flagged.has(other))
