@@ -13,14 +13,16 @@ const roles: List<(Text, Text)> = [
   ("eli", "drafter"),
 ]
 
-fn with_server(scenario: fn()) {
-  settings = [
+fn with_server(scenario: fn()) { with_options([], scenario) }
+
+fn with_options(options: [Str], scenario: fn()) {
+  settings: List<Str> = [
     "--listen",
     "127.0.0.1:8090",
     "MAILROOM_TOKENS=mailroom:the-token-of-mailroom",
     "DRAFTER_TOKENS=dana:the-token-of-dana,eli:the-token-of-eli",
   ]
-  scenarios.run(main, settings: settings, () => {
+  scenarios.run(main, settings: settings + options, () => {
     sign_in_all()
     scenario()
   })
@@ -312,5 +314,17 @@ test "whatever fails, a reply happens whole or not at all, and a retry doesn't r
 
     expect reply("dana", brief, "It stays.") == receipt
     expect waiting_messages() == messages
+  })
+}
+
+test "the office's options set the due dates, the threshold, the lease and a handout's size" {
+  options = "--answer-days 5 --threshold 0 --lease 2m --handout-letters 2".words().list()
+  with_options(options, () => {
+    expect member(submit("ann", ferry), "due") == "2020-03-06"
+    for name in ["bo", "cy"] { _ = submit(name, "{ferry} {name}") }
+    _ = submit("di", ferry)
+    _ = collect("dana")
+    scenarios.move_clock(2m)
+    expect reply("eli", collect("eli"), "It stays.") == `{"messages":2,"closed":1,"reviews":1}`
   })
 }

@@ -1,5 +1,7 @@
+import ./briefs
 import ./desk { day, Desk }
 import ./samples { ferry, numbered, pension, visa }
+import ./words { Words }
 
 // A new desk with a letter from Ann, which is a plain copy, and these letters after it.
 fn desk_with(others: [(Str, Str)]) -> Desk {
@@ -110,4 +112,24 @@ test "a late reply is accepted only until another drafter collects the task" {
   expect desk.reply(first) fails Refusal.not_held
   expect desk.reply(Handout { ..second, drafter: "dana" }) fails Refusal.not_held
   expect desk.reply(second).closed == 1
+}
+
+// A letter that made `collect` panic would stay at the head of the queue, and block the rest.
+test "any letters at all can be collected, marked and closed" (letters: List<(Body, Bool)>) {
+  var desk = Desk {}
+  for i, (text, is_copy) in letters {
+    _ = desk.submit("w{i}", if is_copy { "{ferry}{text.first_bytes(100)}" } else { text })
+  }
+
+  while desk.state.tasks.size() > 0 {
+    handout = desk.collect("dana")
+    for reference, added_words in handout.added_words {
+      marked = briefs.mark(desk.state, handout, Words(handout.representative), reference)
+      expect (added_words > 0) == marked.differences.any(each => not each.added.is_empty())
+    }
+
+    _ = desk.reply(handout)
+  }
+
+  expect desk.state.letters.all().values().all(letter => letter.stage is :closed)
 }
