@@ -1,5 +1,12 @@
 # Notes
 
+## Open questions
+- **What is the office's threshold?** SPEC.md gives no number. It's 12 added words by default, which lets a signature and a short address through. A question shorter than that is marked, but is reviewed only if the drafter asks. `--threshold 0` reviews every addition.
+- **Is a passage still personal if many writers add it?** If more than half of a campaign's first 15 writers have it, it's part of the representative text, and the bundle's reply has to answer it. Otherwise it's an addition in each letter. So if organizers add a paragraph later, each such copy is reviewed.
+- **Should a letter that goes to review get the bundle's reply too?** It does, since SPEC.md says that each writer gets a message. Its review then makes a second one. That's so even if the drafter flagged it for disagreeing with the campaign.
+- **How long does the office have to answer?** It's 30 calendar days by default. Weekends and holidays aren't considered.
+- **How long are letters kept?** For ever. Nothing erases a letter or a reply.
+
 ## Rules that must always hold
 1. A reply closes only the letters that were in the bundle when it was handed out.
 2. A letter with added text above the office's threshold always gets individual review.
@@ -8,3 +15,16 @@
 5. A reply makes exactly one message for each writer whom it answers, however often it's sent.
 6. No two drafters hold the same task, and a task that a drafter abandons comes back.
 7. Nothing that the server has confirmed is lost, even if the power fails.
+
+## Other rules
+- A letter that's like no other is a bundle of one. Its whole text is the representative text, so the drafter's reply is its individual review, and closes it.
+- Case, spacing and punctuation are ignored when words are compared, and accents aren't. Each emoji is a word, and so is each character of Chinese, Japanese, Thai, Lao, Khmer or Burmese.
+- Added words are totaled over a letter, and omitted ones aren't subtracted. A moved passage counts as added, and so do one or two unchanged words between two changes.
+- A letter joins the closest campaign that it matches, or the older of two that are as close. It never moves to another, and campaigns never merge.
+- The search for a match samples each campaign's runs, so it can miss a marginal one. The letter then begins its own bundle.
+- A campaign is remembered after its letters are closed, so a later copy reopens the same task and is marked against the same text.
+- Two letters are from the same writer only if `writer` is exactly the same. A writer has one say in a representative text, however many copies they send.
+- A handout keeps the threshold and the representative text that it was collected with. A new `--answer-days` applies only to new letters.
+- Of two tasks that are due on the same day, the one with the lower number goes first.
+- While a bundle is held, the letters that join it wait, and no other drafter gets them.
+- Dates are in UTC. `received` may be any day up to tomorrow, which allows for the office's time zone.
