@@ -4,19 +4,42 @@ import sim
 import ./desk { day, Desk }
 import ./handouts
 import ./refusal { Refusal }
-import ./samples { numbered }
 import ./schedule
 import ./state { Handout }
 
-const campaigns = 3
+const campaign_size = 60
+const panel_size = 15
 const threshold = 12
 const drafters: List<Text> = ["dana", "eli", "fay"]
 
+// Some words that a letter has before word `at` of its campaign. Two additions with different names
+// have no word in common.
+data Addition { name: Text, size: Size, at: Size }
+
+const plain = Addition { name: "plain", size: 0, at: 0 }
+
 // A bundle is named by its campaign's number, and a review by its letter's reference.
-data ModelLetter { reference: Text, writer: Text, due: Int, added: Int, task: Text? }
-data Loan { handout: Handout, task: Text, references: List<Text>, expires: Moment }
+data ModelLetter {
+  reference: Text,
+  writer: Text,
+  due: Int,
+  campaign: Int,
+  addition: Addition,
+  task: Text?,
+  answered_with: Addition? = none,  // What the representative text had at its first reply.
+}
+
+// `common` is the addition that the representative text had when the task was collected.
+data Loan {
+  handout: Handout,
+  task: Text,
+  references: List<Text>,
+  common: Addition,
+  expires: Moment,
+}
 
 data Model {
+  campaigns: Int = 1,
   letters: List<ModelLetter> = [],
   loans: List<Loan> = [],
   messages: List<(Text, Text)> = [],
@@ -34,16 +57,45 @@ fn Model.letters_in(self, task: Str) -> List<ModelLetter> {
 
 fn Model.due(self, task: Str) -> Int { @letters_in(task)[0].due }
 
-fn submit(edit desk: Desk, edit model: Model, writer: Str, campaign: Int, added: Size) {
+// The addition that more than half of the campaign's first writers had in their first letters.
+fn Model.common_addition(self, campaign: Int) -> Addition {
+  var votes = Map<Text, Addition>()
+  for letter in @letters {
+    if letter.campaign == campaign and votes.size < panel_size and not votes.has(letter.writer) {
+      votes[letter.writer] = letter.addition
+    }
+  }
+
+  additions = votes.values()
+  additions.first_where(one => 2 * additions.count(other => other == one) > votes.size) else plain
+}
+
+fn ModelLetter.added_words(self, common: Addition) -> Int {
+  if @addition == common { 0 } else { @addition.size }
+}
+
+fn text_of(campaign: Int, addition: Addition) -> Text {
+  own = List.filled_by(addition.size, i => "{addition.name}x{i}")
+  body = List.filled_by(campaign_size, i => "c{campaign}x{i}")
+  (body[..addition.at] + own + body[addition.at..]).join(" ")
+}
+
+fn submit(
+  edit desk: Desk,
+  edit model: Model,
+  writer: Str,
+  campaign: Int,
+  addition: Addition,
+  received: Int,
+) {
   reference: Text = "{writer}.{model.letters.size}"
-  received = Sim.below(10)
-  text = "{numbered("c{campaign}x", 30)} {numbered("p{model.letters.size}x", added)}"
-  _ = desk.submit(reference, text, received)
+  _ = desk.submit(reference, text_of(campaign, addition), received)
   model.letters.push(ModelLetter {
     reference,
     writer,
     due: received + 30,
-    added,
+    campaign,
+    addition,
     task: "{campaign}",
   })
 }
@@ -73,10 +125,12 @@ fn collect(edit desk: Desk, edit model: Model, drafter: Str) {
 
   lent = copy model.letters_in(task).first_items(desk.office.handout_letters)
   references = lent.map(letter => letter.reference)
+  common = lent[0].answered_with else model.common_addition(lent[0].campaign)
+  expect handout.representative == text_of(lent[0].campaign, common)
   expect handout.added_words.keys() == references
-  expect handout.added_words.values() == lent.map(letter => letter.added)
+  expect handout.added_words.values() == lent.map(letter => letter.added_words(common))
   model.loans.retain(loan => loan.task != task)
-  model.loans.push(Loan { handout, task, references, expires: desk.now + 1h })
+  model.loans.push(Loan { handout, task, references, common, expires: desk.now + 1h })
 }
 
 fn reply(edit desk: Desk, edit model: Model, loan: Loan) {
@@ -85,7 +139,8 @@ fn reply(edit desk: Desk, edit model: Model, loan: Loan) {
     if not loan.references.has(letter.reference) { continue }
     model.messages.push_unique((Text(loan.handout.id), letter.writer))
     was_reviewed = loan.task == letter.reference
-    letter.task = if letter.added > threshold and not was_reviewed {
+    letter.answered_with = loan.common
+    letter.task = if letter.added_words(loan.common) > threshold and not was_reviewed {
       letter.reference
     } else {
       none
@@ -93,15 +148,31 @@ fn reply(edit desk: Desk, edit model: Model, loan: Loan) {
   }
 }
 
+// Writers may share this one, so it comes and goes from the campaign's representative text.
+fn shared_addition(campaign: Int) -> Addition {
+  Addition { name: "shared{campaign}", size: 13, at: campaign * campaign_size / 2 }
+}
+
+// It's the shared one, a repeat of the writer's last, or a new one near the threshold or far from
+// it.
+fn random_addition(model: Model, writer: Str, campaign: Int) -> Addition {
+  earlier =
+    model.letters.last_where(letter => letter.writer == writer and letter.campaign == campaign)
+  if Sim.below(3) == 0 { return shared_addition(campaign) }
+  if earlier is some(letter) and Sim.below(3) == 0 { return letter.addition }
+
+  size = [0, 3, 12, 13, 25][Sim.below(5)]
+  at = Sim.below(3) * campaign_size / 2
+  if size == 0 { plain } else { Addition { name: "p{model.letters.size}", size, at } }
+}
+
 fn take_step(edit desk: Desk, edit model: Model) {
   match Sim.below(10) {
-    0..=2 => submit(
-      edit desk,
-      edit model,
-      "w{Sim.below(5)}",
-      Sim.below(campaigns),
-      [0, 3, 12, 13, 25][Sim.below(5)],
-    )
+    0..=2 => {
+      (writer, campaign) = ("w{Sim.below(5)}", Sim.below(model.campaigns))
+      addition = random_addition(model, writer, campaign)
+      submit(edit desk, edit model, writer, campaign, addition, Sim.below(10))
+    }
     3..=5 => collect(edit desk, edit model, drafters[Sim.below(drafters.size)])
     6 => desk.now += 30m
     else => if not model.loans.is_empty() {
@@ -119,6 +190,7 @@ fn expect_agreement(desk: Desk, model: Model) {
   for letter in model.letters {
     stored = desk.state.letter(letter.reference)
     expect stored.due == day(letter.due) and (stored.stage is :closed) == (letter.task is none)
+    expect (stored.stage is :in_review(_)) == (letter.task == letter.reference)
   }
 
   listed = schedule.list(desk.state).tasks.map(task => (task.due, Int(task.letters)))
@@ -129,19 +201,53 @@ fn expect_agreement(desk: Desk, model: Model) {
     == model.messages.sorted()
 }
 
+// Each campaign opens with these letters, from different writers, and random requests follow.
+fn expect_agreement_after(campaigns: Int, opening: [Addition]) {
+  var desk = Desk {}, model = Model { campaigns }
+  desk.office.handout_letters = if Sim.below(2) == 0 { 3 } else { 100 }
+  for campaign in 0..campaigns {
+    for i, addition in opening {
+      submit(edit desk, edit model, "early{i}", campaign, addition, Sim.below(10))
+    }
+  }
+
+  for _ in 0..60 {
+    take_step(edit desk, edit model)
+    expect_agreement(desk, model)
+  }
+}
+
 test "the queue agrees with a plain model" {
-  simulate(() => {
-    var desk = Desk {}, model = Model {}
-    desk.office.handout_letters = if Sim.below(2) == 0 { 3 } else { 100 }
+  simulate(() => expect_agreement_after(3, [plain, plain]))
+}
 
-    // Two plain copies of each campaign come first, so that its text is known from the start.
-    for campaign in 0..campaigns {
-      for writer in ["ann", "bo"] { submit(edit desk, edit model, writer, campaign, 0) }
-    }
+test "it agrees from a campaign's first letter, while the representative text is changing" {
+  simulate(() => expect_agreement_after(3, []))
+}
 
-    for _ in 0..60 {
-      take_step(edit desk, edit model)
-      expect_agreement(desk, model)
-    }
-  })
+test "it agrees when the panel's last writer breaks a tie, and later ones have no say" {
+  tied = List.filled_by(panel_size - 1, i => if i % 2 == 0 { plain } else { shared_addition(0) })
+  simulate(() => expect_agreement_after(1, tied))
+}
+
+type Pause = nothing | collect | answer
+
+// Each of three letters is plain, has its writer's question or has one that writers may share.
+// After each, a drafter may collect the bundle and keep it, or answer it.
+test "it agrees for every way that a campaign can begin" {
+  var desk = Desk {}, model = Model {}
+  for i, writer in ["ann", each("ann", "bo"), each("ann", "cy")] {
+    own = Addition { name: writer, size: 13, at: campaign_size }
+    submit(edit desk, edit model, writer, 0, [plain, own, shared_addition(0)][each(0..3)], i)
+    pause = if i < 2 { each(Pause.all) } else { :nothing }
+    if pause is not :nothing { collect(edit desk, edit model, "dana") }
+    if pause is :answer { reply(edit desk, edit model, model.loans.remove(0)) }
+    expect_agreement(desk, model)
+  }
+
+  while not model.open_tasks().is_empty() {
+    collect(edit desk, edit model, "dana")
+    reply(edit desk, edit model, model.loans.remove(0))
+    expect_agreement(desk, model)
+  }
 }
