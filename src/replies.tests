@@ -61,6 +61,16 @@ test "the first writer's question is reviewed too" {
   expect ["ann", "bo"].map(name => stage(desk, name)) == ["review", "closed"]
 }
 
+test "so is one that borrows a phrase from the campaign" {
+  var desk = Desk {}
+  question = "My son needs the ferry to Gull Island for dialysis, so who pays now?"
+  _ = desk.submit("ann", "{ferry} {question}")
+  _ = desk.submit("bo", "{ferry} {visa}")
+  handout = desk.collect("dana")
+  expect handout.representative == ferry and handout.added_words.values() == [14, 14]
+  expect desk.reply(handout).reviews == 2
+}
+
 test "so is one that arrives alone, after its campaign was answered" {
   var desk = desk_with([])
   _ = desk.reply(desk.collect("dana"))

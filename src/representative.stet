@@ -5,39 +5,88 @@
 import ./runs { Run, run_length }
 import ./words { Words }
 
+// The positions of some consecutive runs.
+data Stretch { start: Size, end: Size }
+
 // Returns what more than half of the letters have in common, as the most typical one wrote it.
 // Returns none unless each of them is a close match for that.
 pub fn common_text(letters: [Text]) -> Text? {
   texts = letters.map(letter => Words(letter))
-  run_sets = texts.map(text => runs.of(text.keys))
-  common = majority_runs(run_sets)
+  run_lists = texts.map(text => runs.in_order(text.keys))
+  run_sets = run_lists.map(list => Set.of(list))
+  common = majority_runs(run_lists)
   typical = try run_sets.find_min_by(set => (-set.count(run => common.has(run)), set.size))
 
-  text = without_uncommon_words(texts[typical], common)
+  // Closing a gap restores the runs that cross it, and only then is a quotation of those a repeat.
+  draft = without_own_words(texts[typical], common)
+  text = without_own_words(Words(draft), common)
   text_runs = runs.of(Words(text).keys)
   if run_sets.all(set => runs.closeness(set, text_runs) is not none) { text } else { none }
 }
 
-fn majority_runs(run_sets: [Set<Run>]) -> Set<Run> {
-  var votes = Map<Run, Int>()
-  for set in run_sets {
-    for run in set { votes.increment(run) }
+// The runs that more than half of the letters have, each with how many times they have it.
+fn majority_runs(run_lists: [List<Run>]) -> Map<Run, Int> {
+  var votes = Map<(Run, Int), Int>()  // How many letters have each run at least so many times.
+  for list in run_lists {
+    var seen = Map<Run, Int>()
+    for run in list {
+      seen.increment(run)
+      votes.increment((run, seen[run]))
+    }
   }
 
-  votes.retain((_, count) => 2 * count > run_sets.size)
-  Set.of(votes.keys())
+  var times = Map<Run, Int>()
+  for (run, _), count in votes {
+    if 2 * count > run_lists.size { times.increment(run) }
+  }
+
+  times
 }
 
-fn without_uncommon_words(text: Words, common: Set<Run>) -> Text {
-  in_order = runs.in_order(text.keys)
-  is_kept =
-    List.filled_by(text.keys.size, i => { in_order[i..i + run_length].any(run => common.has(run)) })
+fn without_own_words(text: Words, common: Map<Run, Int>) -> Text {
+  var is_kept = List.filled(text.keys.size, false), kept = List<Text>()
+  for stretch in without_quotations(runs.in_order(text.keys), common) {
+    // An addition may end with the words that came before it, or start with those that follow it.
+    (first, end) = (max(stretch.start + 1 - run_length, 0), min(stretch.end, text.keys.size))
+    start = first + overlap(kept, text.keys[first..end])
+    for i in start..end { is_kept[i] = true }
+    kept.extend(text.keys[start..end])
+  }
 
   var passages = List<Str>(), start: Size = 0
-  for stretch in is_kept.chunks_by(kept => kept) {
+  for stretch in is_kept.chunks_by(each => each) {
     if stretch[0] { passages.push(text.passage(start, start + stretch.size)) }
     start += stretch.size
   }
 
   passages.join(" ")
+}
+
+// Returns the stretches of common runs, in order. A personal question often borrows a phrase from
+// the campaign, so this leaves out a stretch if longer ones already have all of its runs.
+fn without_quotations(in_order: [Run], common: Map<Run, Int>) -> List<Stretch> {
+  var stretches = List<Stretch>(), start: Size = 0
+  for chunk in in_order.chunks_by(run => common.has(run)) {
+    if common.has(chunk[0]) { stretches.push(Stretch { start, end: start + chunk.size }) }
+    start += chunk.size
+  }
+
+  var kept = List<Stretch>(), unused = copy common
+  for stretch in stretches.sorted_by(each => each.start - each.end) {
+    its_runs = in_order[stretch.start..stretch.end]
+    if its_runs.all(run => unused[run] <= 0) { continue }
+    kept.push(stretch)
+    for run in its_runs { unused[run] -= 1 }
+  }
+
+  kept.sorted_by(each => each.start)
+}
+
+// The most words that `first` ends with and `second` starts with.
+fn overlap(first: [Text], second: [Text]) -> Size {
+  for count in reverse 1..=min(first.size, second.size) {
+    if first.last_items(count) == second[..count] { return count }
+  }
+
+  0
 }

@@ -1,3 +1,4 @@
+import ./passages
 import ./samples { ferry, numbered, parks, pension, visa }
 
 test "a personal addition is left out, even if it came first" {
@@ -19,6 +20,57 @@ test "most of the letters decide, and a tie leaves a passage out" {
 test "signatures are left out" {
   letters = ["Ann Lee", "Bo Roy", "Cy Fox"].map(name => "{ferry}\nSincerely, {name}")
   expect common_text(letters) == "{ferry}\nSincerely,"
+}
+
+test "what one writer quotes from the campaign isn't added to it again" {
+  longer = "{visa} {pension} {ferry}"
+  for letter in [
+    "{ferry} My son needs the ferry to Gull Island for dialysis.",
+    "{ferry} What else is in the spring budget.",
+    "Dear Minister, where is my pension? {ferry}",
+    ferry.replace("Please", "Who will visit our elders? Please"),
+    "{ferry} {ferry}",
+  ] {
+    expect common_text([letter, longer]) == ferry
+  }
+}
+
+test "a passage that the campaign itself repeats is kept" {
+  refrain = "Keep the ferry running, and keep our island alive."
+  letters = ["Ann Lee", "Bo Roy"].map(name => "{refrain} {ferry} {name}. {refrain} {name}")
+  expect common_text(letters) == "{refrain} {ferry} {refrain}"
+}
+
+type Position = Size where it <= 60
+type Length = Size where it <= 6
+type Piece = own | quote(Position, Length)
+type Pieces = List<Piece> where it.size <= 4
+
+// The other writer adds more, so the one who quotes is the typical writer.
+fn counts_in_full(pieces: [Piece], at: Position, other_at: Position) -> Bool {
+  body = List.filled_by(60, i => "c{i}")
+  addition = pieces.flat_map(piece => match piece {
+    :own => [Text("own")]
+    :quote(start, length) => copy body[start..].first_items(length)
+  })
+
+  letter = (body[..at] + addition + body[at..]).join(" ")
+  other = (body[..other_at] + [numbered("other", 25)] + body[other_at..]).join(" ")
+  text = common_text([letter, other]) else panic("the letters are a close match")
+  passages.added_words(Words(text), Words(letter)) >= addition.size
+}
+
+test "an addition counts in full, whatever it quotes and wherever it is" (
+  pieces: Pieces,
+  at: Position,
+  other_at: Position,
+) {
+  expect counts_in_full(pieces, at, other_at)
+}
+
+test "it does even if it quotes the words on both sides of itself, out of order" {
+  expect counts_in_full([:quote(10, 3), :quote(6, 6)], 11, 0)
+  expect counts_in_full([:quote(1, 3), :quote(0, 3)], 2, 0)
 }
 
 test "there's none if it wouldn't be a close match for every letter" {
