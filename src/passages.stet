@@ -26,37 +26,73 @@ pub fn differences(representative: Words, letter: Words) -> List<Difference> {
 
 // Counts the words in all of a letter's added passages. What it omits isn't subtracted.
 pub fn added_words(representative: Words, letter: Words) -> Int {
-  edits(representative.keys, letter.keys).sum(each => each.added.end - each.added.start)
+  // Each word that the representative text lacks is counted, every time that the letter has it.
+  claim result >= new_words(representative.keys, letter.keys)
+
+  // A letter that only repeats the campaign's words still counts for as much as it's longer.
+  claim result >= letter.keys.size - representative.keys.size
+  claim result <= letter.keys.size
+
+  edits(representative.keys, letter.keys).sum(each => each.added.size())
 }
 
 fn edits(original: [Text], letter: [Text]) -> List<Edit> {
+  claim added_in(result) >= new_words(original, letter)
+  claim letter.size - original.size <= added_in(result) <= letter.size
+
   var found = List<Edit>(), original_at: Size = 0, letter_at: Size = 0
   for stretch in diff.items(original, letter).chunks_by(change => change is :same(_, _)) {
+    invariant original_at <= original.size and letter_at <= letter.size
+    invariant added_in(found) >= new_words(original, letter[..letter_at])
+    invariant letter_at - original_at <= added_in(found) <= letter_at
+
     // A stray "the" or "of the" in a rewritten paragraph is the writer's own, and has to count.
     :same(original_start, letter_start) = stretch[0] else continue
     if stretch.size < run_length { continue }
 
-    found.push(Edit {
+    // The library's diff isn't proved, so a stretch is only taken as unchanged if it really is.
+    (original_end, letter_end) = (original_start + stretch.size, letter_start + stretch.size)
+    is_unchanged = original_at <= original_start
+      and letter_at <= letter_start
+      and original[original_start..original_end] == letter[letter_start..letter_end]
+    if not is_unchanged { continue }
+
+    gap = Edit {
       omitted: Range { start: original_at, end: original_start },
       added: Range { start: letter_at, end: letter_start },
-    })
+    }
 
-    original_at = original_start + stretch.size
-    letter_at = letter_start + stretch.size
+    if trimmed(gap, original, letter) is some(changed) { found.push(changed) }
+    prove every word in letter[letter_start..letter_end] { original.has(word) }
+    prove new_words(original, letter[letter_start..letter_end]) == 0
+    (original_at, letter_at) = (original_end, letter_end)
   }
 
-  found.push(Edit {
+  rest = Edit {
     omitted: Range { start: original_at, end: original.size },
     added: Range { start: letter_at, end: letter.size },
-  })
+  }
 
-  found.filter_map(each => trimmed(each, original, letter))
+  if trimmed(rest, original, letter) is some(changed) { found.push(changed) }
+  found
 }
 
 // Leaves out the words that both sides start or end with. Returns none if that's all of them.
 fn trimmed(whole: Edit, original: [Text], letter: [Text]) -> Edit? {
+  proved require whole.omitted.start <= whole.omitted.end <= original.size
+  proved require whole.added.start <= whole.added.end <= letter.size
+  spec counted = if result is some(left) { left.added.end - left.added.start } else { 0 }
+  claim counted >= new_words(original, letter[whole.added.start..whole.added.end])
+  claim whole.added.size() - whole.omitted.size() <= counted <= whole.added.size()
+
   var omitted = whole.omitted, added = whole.added
   while not (omitted.is_empty() or added.is_empty()) {
+    invariant whole.added.start <= added.start <= added.end <= whole.added.end
+    invariant whole.omitted.start <= omitted.start <= omitted.end <= whole.omitted.end
+    invariant added.size() - omitted.size() == whole.added.size() - whole.omitted.size()
+    invariant new_words(original, letter[added.start..added.end])
+      == new_words(original, letter[whole.added.start..whole.added.end])
+
     if original[omitted.start] == letter[added.start] {
       omitted.start += 1
       added.start += 1
@@ -72,3 +108,14 @@ fn trimmed(whole: Edit, original: [Text], letter: [Text]) -> Edit? {
 }
 
 fn Range.is_empty(self) -> Bool { @start == @end }
+
+fn Range.size(self) -> Int { @end - @start }
+
+// ## Terms for the claims
+
+// How many of the letter's words are nowhere in the original. This owes nothing to the diff.
+pub spec fn new_words(original: [Text], letter: [Text]) -> Int {
+  letter.count(word => not original.has(word))
+}
+
+spec fn added_in(found: [Edit]) -> Int { found.sum(each => each.added.end - each.added.start) }
