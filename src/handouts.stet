@@ -3,7 +3,7 @@ import ./letters { HandoutId, Reference, TaskId }
 import ./office { Office }
 import ./passages
 import ./refusal { Refusal }
-import ./state { Handout, State }
+import ./state { Handout, is_count_of, State }
 import ./words { Words }
 
 // Other changes wait while a handout's letters are compared, so that has a limit. It's on time and
@@ -24,7 +24,12 @@ pub fn collect(
 
   // A handout has only letters that were open in its task when it was first collected.
   claim if succeeds {
-    is_renewal(before, result.0, result.1) or are_open_in(before, result.0, result.1.added_words)
+    is_renewal(before, result.0, result.1) or before.are_open_in(result.0, result.1.added_words)
+  }
+
+  // Each count is for that letter's text, against the text that the drafter is shown.
+  claim if succeeds {
+    is_renewal(before, result.0, result.1) or before.is_counted(result.1)
   }
 
   claim if succeeds {
@@ -35,6 +40,8 @@ pub fn collect(
     state.handouts.row(result.0) == result.1
       and state.handouts.differs_only_at(before.handouts, result.0)
   }
+
+  claim if before.has_true_counts() { state.has_true_counts() }
 
   expires = now + office.lease
   if state.handouts.find(it => it.drafter, drafter) is some((task, held)) {
@@ -51,13 +58,7 @@ pub fn collect(
     expires,
     representative,
     threshold: office.threshold,
-    added_words: compare_letters(
-      state,
-      task,
-      Words(representative),
-      office.handout_letters,
-      time_limit,
-    ),
+    added_words: compare_letters(state, task, representative, office.handout_letters, time_limit),
   }
 
   state.handouts.put(task, handout)  // This ends any handout whose lease has run out.
@@ -100,13 +101,17 @@ fn representative_of(state: State, task: TaskId) -> Text {
 fn compare_letters(
   state: State,
   task: TaskId,
-  representative: Words,
+  representative: Text,
   max_letters: Int,
   time_limit: Duration,
 ) -> Map<Reference, Int> {
-  claim are_open_in(state, task, result)
+  claim state.are_open_in(task, result)
+  claim every reference, added in result {
+    state.texts.row(reference) is some(text) and is_count_of(representative, text, added)
+  }
 
   deadline = Clock.monotonic() + time_limit
+  original = Words(representative)
   var added_words = Map<Reference, Int>()
   references = state.letters.all_by(it => it.open).under(task).limit(max_letters).keys()
   prove every each in references {
@@ -114,9 +119,12 @@ fn compare_letters(
   }
 
   for reference in references {
-    invariant are_open_in(state, task, added_words)
+    invariant state.are_open_in(task, added_words)
+    invariant every done, added in added_words {
+      state.texts.row(done) is some(text) and is_count_of(representative, text, added)
+    }
 
-    added_words[reference] = passages.added_words(representative, Words(state.text(reference)))
+    added_words[reference] = passages.added_words(original, Words(state.text(reference)))
     if Clock.monotonic() >= deadline { break }
   }
 
@@ -124,12 +132,6 @@ fn compare_letters(
 }
 
 // ## Terms for the claims
-
-spec fn are_open_in(state: State, task: TaskId, added_words: Map<Reference, Int>) -> Bool {
-  every reference, _ in added_words {
-    state.letters.row(reference) is some(letter) and letter.is_open_in(task)
-  }
-}
 
 spec fn is_renewal(before: State, task: TaskId, handout: Handout) -> Bool {
   before.handouts.row(task) is some(earlier)

@@ -23,6 +23,13 @@ pub fn submit(
   office: Office,
   today: time.Date,
 ) -> Letter {
+  // What's stored is what the mailroom sent.
+  claim if succeeds {
+    state.letters.row(submission.reference) == result
+      and result.writer == submission.writer
+      and state.texts.row(submission.reference) == submission.text
+  }
+
   claim if (old state).delays_no_letter() { state.delays_no_letter() }
 
   Submission { reference, writer, text, .. } = submission

@@ -51,6 +51,9 @@ pub fn acknowledge(edit state: State, drafter: Str, acknowledgment: Acknowledgme
   // **Due dates.** The reviews, and the letters that stay in the bundle, are queued in time.
   claim if before.delays_no_letter() { state.delays_no_letter() }
 
+  // **Counts.** The counts that decide a review are those of the letters' own texts.
+  claim if before.has_true_counts() { state.has_true_counts() }
+
   Acknowledgment { handout: id, text, review } = acknowledgment
   if state.replies.get(id) is some(earlier) {
     is_repeat = earlier.drafter == drafter and earlier.text == text and earlier.flagged == review

@@ -1,10 +1,14 @@
 // The stored data, and the rules that every change to it has to follow.
+part invariants
+
 import json { Json }
 import time
 import server/saved_state
 import server/store
 import ./letters { Body, HandoutId, Letter, Reference, TaskId, TaskKind, Writer }
+import ./passages
 import ./runs { Run }
+import ./words { Words }
 
 // The letters that still need work, by their task and then by their due date.
 pub data LetterIndexes { open: store.Index<(TaskId, time.Date)> }
@@ -132,6 +136,13 @@ pub State is saved_state.Stored {
 
     tx.guard_rule("a letter that's above the threshold goes to review", additions_are_reviewed)
 
+    // That rule trusts the handout's counts. These tie them to the letters' texts.
+    if not tx.skips_proof {
+      proved require if before.has_true_counts() { after.has_true_counts() }
+      proved require if before.has_true_counts() { skips_no_review(before, after) }
+      proved require keeps_letters(before, after)
+    }
+
     handouts_are_fixed = after.handouts.all_changes(before.handouts, (_, was, now) => {
       match (was, now) {
         (some(first), some(second)) => if first.id == second.id {
@@ -208,14 +219,3 @@ pub fn State.most_urgent_letter(self, id: TaskId) -> Letter? {
 fn State.is_on_time(self, id: TaskId) -> Bool {
   @tasks.get(id)?.due == @most_urgent_letter(id)?.due
 }
-
-// Every open letter's task is in the queue, and is due no later than the letter.
-pub spec fn State.delays_no_letter(self) -> Bool {
-  every reference: Reference {
-    if @letters.row(reference) is some(letter) and letter.stage is not :closed {
-      @tasks.row(letter.task) is some(task) and task.due <= letter.due
-    }
-  }
-}
-
-pub proof fn new_state_delays_no_letter() { claim State {}.delays_no_letter() }

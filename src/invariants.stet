@@ -1,0 +1,84 @@
+// What's true of the stored data, and of each change to it. `State.rules` has every request prove
+// these, so none of them runs. Each fact about a state is also proved of a new server's.
+part of state
+
+// ## Due dates
+
+// Every open letter's task is in the queue, and is due no later than the letter.
+pub spec fn State.delays_no_letter(self) -> Bool {
+  every reference: Reference {
+    if @letters.row(reference) is some(letter) and letter.stage is not :closed {
+      @tasks.row(letter.task) is some(task) and task.due <= letter.due
+    }
+  }
+}
+
+pub proof fn new_state_delays_no_letter() { claim State {}.delays_no_letter() }
+
+// ## Individual review
+
+// Each letter in a handout is still open in that task. Its count is the one for its own text,
+// against that handout's representative text.
+pub spec fn State.has_true_counts(self) -> Bool {
+  every task: TaskId {
+    if @handouts.row(task) is some(lent) {
+      @are_open_in(task, lent.added_words) and @is_counted(lent)
+    }
+  }
+}
+
+pub proof fn new_state_has_true_counts() { claim State {}.has_true_counts() }
+
+pub spec fn State.are_open_in(self, task: TaskId, added_words: Map<Reference, Int>) -> Bool {
+  every reference, _ in added_words {
+    @letters.row(reference) is some(letter) and letter.is_open_in(task)
+  }
+}
+
+pub spec fn State.is_counted(self, lent: Handout) -> Bool {
+  every reference, added in lent.added_words {
+    @texts.row(reference) is some(text) and is_count_of(lent.representative, text, added)
+  }
+}
+
+// The conditions only say that the counting returns, as it did when the handout was collected.
+pub spec fn is_count_of(representative: Text, text: Text, added: Int) -> Bool {
+  if max(representative.size, text.size) <= Size.max_items()
+      and count_of(representative, text) returns count {
+    count == added
+  }
+}
+
+fn count_of(representative: Str, text: Str) -> Int {
+  passages.added_words(Words(representative), Words(text))
+}
+
+// A letter is closed straight from its bundle only if it was in that bundle's handout, and its text
+// adds no more than the threshold to the representative text that the drafter saw.
+spec fn skips_no_review(before: State, after: State) -> Bool {
+  every reference: Reference {
+    if before.letters.row(reference) is some(was)
+        and was.stage is :bundled
+        and after.letters.row(reference)?.stage == some(:closed) {
+      before.handouts.row(was.task) is some(lent)
+        and lent.added_words.get(reference) is some(added)
+        and before.texts.row(reference) is some(text)
+        and is_count_of(lent.representative, text, added)
+        and added <= lent.threshold
+    }
+  }
+}
+
+// A letter arrives in a bundle, and keeps its writer and its text. So it can't get past the rule
+// above by being closed from the start, or by losing its addition.
+spec fn keeps_letters(before: State, after: State) -> Bool {
+  every reference: Reference {
+    if after.letters.row(reference) is some(now) {
+      if before.letters.row(reference) is some(was) {
+        now.writer == was.writer and after.texts.row(reference) == before.texts.row(reference)
+      } else {
+        now.stage is :bundled
+      }
+    }
+  }
+}
