@@ -20,6 +20,15 @@ pub fn join_or_begin(
   writer: Writer,
   text: Body,
 ) -> TaskId {
+  // The id is a campaign's or a new one, so it's never a review's.
+  claim state.campaigns.row(result) is not none
+    and state.campaigns.differs_only_at((old state).campaigns, result)
+  claim if (old state).campaigns.row(result) is none {
+    (old state).task_count < Int(result) <= state.task_count
+  }
+
+  claim state.task_count >= (old state).task_count
+
   letter_runs = runs.of(Words(text).keys)
   for id in close_matches(state, letter_runs) {
     if join(edit state, id, reference, writer, text) { return id }
@@ -54,6 +63,10 @@ fn candidates(state: State, letter_runs: Set<Run>) -> List<TaskId> {
 
 // Returns false if the letter and the campaign's panel have too little in common.
 fn join(edit state: State, id: TaskId, reference: Reference, writer: Writer, text: Body) -> Bool {
+  claim (old state).campaigns.row(id) is not none and state.campaigns.row(id) is not none
+  claim state.campaigns.differs_only_at((old state).campaigns, id)
+  claim result or identical(state, old state)
+
   panel = state.campaigns.get(id)?.panel else panic("the id came from this table's index")
 
   // With two votes, a writer could turn their own question into part of the campaign.

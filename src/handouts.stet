@@ -41,6 +41,15 @@ pub fn collect(
       and state.handouts.differs_only_at(before.handouts, result.0)
   }
 
+  // A letter in review is handed out by itself.
+  claim if succeeds and before.has_true_counts() and before.keeps_reviews_apart() {
+    every reference, _ in result.1.added_words {
+      if before.letters.row(reference) is some(letter) and letter.stage is :in_review(_) {
+        every other, _ in result.1.added_words { other == reference }
+      }
+    }
+  }
+
   claim if before.has_true_counts() { state.has_true_counts() }
 
   expires = now + office.lease

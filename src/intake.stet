@@ -31,6 +31,7 @@ pub fn submit(
   }
 
   claim if (old state).delays_no_letter() { state.delays_no_letter() }
+  claim if (old state).keeps_reviews_apart() { state.keeps_reviews_apart() }
 
   Submission { reference, writer, text, .. } = submission
   if state.letters.get(reference) is some(known) {

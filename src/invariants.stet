@@ -82,3 +82,32 @@ spec fn keeps_letters(before: State, after: State) -> Bool {
     }
   }
 }
+
+// ## A task for each review
+
+// No other letter is in a review's task, and no campaign has its number, so no later copy can join.
+pub spec fn State.keeps_reviews_apart(self) -> Bool {
+  @has_known_task_ids() and every reference: Reference {
+    if @letters.row(reference) is some(letter) and letter.stage is :in_review(_) {
+      @campaigns.row(letter.task) is none and @is_alone(reference, letter.task)
+    }
+  }
+}
+
+pub proof fn new_state_keeps_reviews_apart() { claim State {}.keeps_reviews_apart() }
+
+pub spec fn State.is_alone(self, reference: Reference, task: TaskId) -> Bool {
+  every other: Reference {
+    if @letters.row(other) is some(letter) and letter.task == task { other == reference }
+  }
+}
+
+// So `new_task_id` never gives a number that's in use.
+spec fn State.has_known_task_ids(self) -> Bool {
+  (every reference: Reference {
+    if @letters.row(reference) is some(letter) { Int(letter.task) <= @task_count }
+  })
+    and every id: TaskId {
+      if @campaigns.row(id) is not none { Int(id) <= @task_count }
+    }
+}

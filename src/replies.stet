@@ -54,6 +54,9 @@ pub fn acknowledge(edit state: State, drafter: Str, acknowledgment: Acknowledgme
   // **Counts.** The counts that decide a review are those of the letters' own texts.
   claim if before.has_true_counts() { state.has_true_counts() }
 
+  // **Tasks.** Each review has one to itself.
+  claim if before.keeps_reviews_apart() { state.keeps_reviews_apart() }
+
   Acknowledgment { handout: id, text, review } = acknowledgment
   if state.replies.get(id) is some(earlier) {
     is_repeat = earlier.drafter == drafter and earlier.text == text and earlier.flagged == review
@@ -122,6 +125,7 @@ fn settle_letters(edit state: State, handout: Handout, flagged: Set<Reference>) 
   }
 
   claim if (old state).delays_no_letter() { state.delays_no_letter() }
+  claim if (old state).keeps_reviews_apart() { state.keeps_reviews_apart() }
 
   var reviews = 0
   for reference, added_words in handout.added_words {
@@ -132,6 +136,8 @@ fn settle_letters(edit state: State, handout: Handout, flagged: Set<Reference>) 
         state.letters.row(other) == (old state).letters.row(other)
       }
     }
+
+    invariant if (old state).keeps_reviews_apart() { state.keeps_reviews_apart() }
 
     var letter = state.letter(reference)
     is_above_threshold = letter.stage is :bundled and added_words > handout.threshold
@@ -166,7 +172,7 @@ spec fn is_settled(
   added = lent.added_words.get(reference) else return false
   needs_review = is_flagged or (was.stage is :bundled and added > lent.threshold)
   now.due == was.due
-    and if needs_review { now.stage is :in_review(_) } else { now.stage is :closed }
+    and if needs_review { now.stage == :in_review(lent.id) } else { now.stage is :closed }
 }
 
 spec fn has_message(before: State, after: State, lent: Handout, reference: Reference) -> Bool {

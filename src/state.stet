@@ -86,7 +86,7 @@ pub type State {
   pub handouts: store.Table<TaskId, Handout, store.InMemory, HandoutIndexes> = store.Table(),
   pub replies: store.Table<HandoutId, Reply, store.OnDisk> = store.Table(),
   pub outbox: store.Table<MessageKey, Message> = store.Table(),
-  task_count: Int = 0,
+  pub readonly task_count: Int = 0,
 }
 
 pub State is store.Tables
@@ -141,6 +141,7 @@ pub State is saved_state.Stored {
       proved require if before.has_true_counts() { after.has_true_counts() }
       proved require if before.has_true_counts() { skips_no_review(before, after) }
       proved require keeps_letters(before, after)
+      proved require if before.keeps_reviews_apart() { after.keeps_reviews_apart() }
     }
 
     handouts_are_fixed = after.handouts.all_changes(before.handouts, (_, was, now) => {
