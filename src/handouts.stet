@@ -51,6 +51,7 @@ pub fn collect(
   }
 
   claim if before.has_true_counts() { state.has_true_counts() }
+  claim identical(state.outbox, before.outbox)
 
   expires = now + office.lease
   if state.handouts.find(it => it.drafter, drafter) is some((task, held)) {
@@ -76,6 +77,8 @@ pub fn collect(
 
 // Gives a task back unanswered.
 pub fn release(edit state: State, drafter: Str, id: HandoutId) {
+  claim identical(state.outbox, (old state).outbox)
+
   (task, _) = held_by(state, drafter, id)
   state.handouts.remove(task)
 }

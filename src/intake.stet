@@ -32,6 +32,7 @@ pub fn submit(
 
   claim if (old state).delays_no_letter() { state.delays_no_letter() }
   claim if (old state).keeps_reviews_apart() { state.keeps_reviews_apart() }
+  claim identical(state.outbox, (old state).outbox)
 
   Submission { reference, writer, text, .. } = submission
   if state.letters.get(reference) is some(known) {

@@ -111,3 +111,42 @@ spec fn State.has_known_task_ids(self) -> Bool {
       if @campaigns.row(id) is not none { Int(id) <= @task_count }
     }
 }
+
+// ## One message for each writer
+
+// A message is never edited, and is only made along with its handout's first reply. That reply is
+// kept as it is, so a message that has been sent can't be made again.
+spec fn sends_only_answers(before: State, after: State) -> Bool {
+  every key: MessageKey {
+    if after.outbox.row(key) is some(message) and before.outbox.row(key) != message {
+      before.outbox.row(key) is none
+        and before.replies.row(key.0) is none
+        and after.replies.row(key.0) is not none
+        and any task: TaskId {
+          before.handouts.row(task) is some(lent)
+            and lent.id == key.0
+            and before.are_own_letters(lent, key.1, message.letters)
+        }
+    }
+  }
+}
+
+spec fn keeps_replies(before: State, after: State) -> Bool {
+  every id: HandoutId {
+    if before.replies.row(id) is some(reply) { after.replies.row(id) == reply }
+  }
+}
+
+// The list isn't empty, has no letter twice, and has only this writer's letters from the handout.
+pub spec fn State.are_own_letters(
+  self,
+  lent: Handout,
+  writer: Writer,
+  listed: [Reference],
+) -> Bool {
+  listed.size > 0 and listed.all_distinct(each => each) and every reference in listed {
+    lent.added_words.has(reference)
+      and @letters.row(reference) is some(letter)
+      and letter.writer == writer
+  }
+}

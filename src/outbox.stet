@@ -22,6 +22,11 @@ pub fn page(state: State, after: MessageId?) -> List<MessageKey> {
 }
 
 pub fn outgoing(state: State, key: MessageKey) -> Outgoing {
+  // The mailroom is given that message's writer and letters, with the text of its handout's reply.
+  claim (result.handout, result.writer) == key
+  claim state.outbox.row(key) is some(message) and result.letters == message.letters
+  claim state.replies.row(key.0) is some(reply) and result.text == reply.text
+
   (handout, writer) = key
   message = state.outbox.get(key) else panic("the key is from a page of the same state")
   Outgoing { handout, writer, letters: message.letters, text: state.reply(handout).text }
@@ -29,6 +34,11 @@ pub fn outgoing(state: State, key: MessageKey) -> Outgoing {
 
 // Returns false if the message wasn't there, as when a client retries.
 pub fn mark_sent(edit state: State, id: MessageId) -> Bool {
+  // It removes that message and no other.
+  claim state.outbox.row((id.handout, id.writer)) is none
+  claim state.outbox.differs_only_at((old state).outbox, (id.handout, id.writer))
+  claim result == ((old state).outbox.row((id.handout, id.writer)) is not none)
+
   was_waiting = state.outbox.has((id.handout, id.writer))
   state.outbox.remove((id.handout, id.writer))
   was_waiting

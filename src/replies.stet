@@ -5,7 +5,7 @@ import ./handouts
 import ./letters { Body, HandoutId, Reference, TaskId, Writer }
 import ./refusal { Refusal }
 import ./schedule
-import ./state { Handout, Message, Receipt, Reply, State }
+import ./state { Handout, Message, MessageKey, Receipt, Reply, State }
 
 pub data Acknowledgment is Json {
   handout: HandoutId,
@@ -41,12 +41,24 @@ pub fn acknowledge(edit state: State, drafter: Str, acknowledgment: Acknowledgme
     }
   }
 
+  // **Nobody else.** Each new message is for a writer in the handout, and lists only their letters.
+  // Every message that was already in the outbox stays as it was.
+  claim every key: MessageKey {
+    state.outbox.row(key) == before.outbox.row(key) or any task: TaskId {
+      before.handouts.row(task) is some(lent)
+        and lent.id == acknowledgment.handout
+        and is_new_message(before, state, lent, key)
+    }
+  }
+
   // **Retries.** A handout that already has a reply changes nothing, and nor does a refusal.
   claim if fails or before.replies.row(acknowledgment.handout) is not none {
     identical(state, before)
   }
 
-  claim if succeeds { state.replies.row(acknowledgment.handout) is not none }
+  claim if succeeds {
+    state.replies.row(acknowledgment.handout) is some(saved) and saved.text == acknowledgment.text
+  }
 
   // **Due dates.** The reviews, and the letters that stay in the bundle, are queued in time.
   claim if before.delays_no_letter() { state.delays_no_letter() }
@@ -90,6 +102,11 @@ fn queue_messages(edit state: State, handout: Handout) -> Size {
     has_message(old state, state, handout, reference)
   }
 
+  claim every key: MessageKey {
+    state.outbox.row(key) == (old state).outbox.row(key)
+      or is_new_message(old state, state, handout, key)
+  }
+
   var by_writer = Map<Writer, List<Reference>>()
   for reference, _ in handout.added_words {
     invariant every done, _ in handout.added_words {
@@ -99,6 +116,11 @@ fn queue_messages(edit state: State, handout: Handout) -> Size {
           and listed.has(done))
     }
 
+    invariant every writer, listed in by_writer {
+      state.are_own_letters(handout, writer, listed)
+        and every done in listed { not _rest.has(done) }
+    }
+
     by_writer.get_or_insert(state.letter(reference).writer, []).push(reference)
   }
 
@@ -106,6 +128,11 @@ fn queue_messages(edit state: State, handout: Handout) -> Size {
     invariant every done, listed in by_writer {
       _rest.has(done)
         or (state.outbox.row((handout.id, done)) is some(message) and message.letters == listed)
+    }
+
+    invariant every key: MessageKey {
+      state.outbox.row(key) == (old state).outbox.row(key)
+        or is_new_message(old state, state, handout, key)
     }
 
     state.outbox.insert((handout.id, writer), Message { letters: references })
@@ -178,4 +205,11 @@ spec fn is_settled(
 spec fn has_message(before: State, after: State, lent: Handout, reference: Reference) -> Bool {
   letter = before.letters.row(reference) else return false
   after.outbox.row((lent.id, letter.writer)) is some(message) and message.letters.has(reference)
+}
+
+spec fn is_new_message(before: State, after: State, lent: Handout, key: MessageKey) -> Bool {
+  key.0 == lent.id
+    and before.outbox.row(key) is none
+    and after.outbox.row(key) is some(message)
+    and before.are_own_letters(lent, key.1, message.letters)
 }

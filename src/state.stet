@@ -144,6 +144,10 @@ pub State is saved_state.Stored {
       proved require if before.keeps_reviews_apart() { after.keeps_reviews_apart() }
     }
 
+    if not tx.skips_proof {
+      proved require sends_only_answers(before, after) and keeps_replies(before, after)
+    }
+
     handouts_are_fixed = after.handouts.all_changes(before.handouts, (_, was, now) => {
       match (was, now) {
         (some(first), some(second)) => if first.id == second.id {
