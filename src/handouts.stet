@@ -22,6 +22,20 @@ pub fn collect(
 ) -> (TaskId, Handout) {
   spec before = old state
 
+  // The task that's due first goes out first, unless another drafter still has a lease on it.
+  claim if succeeds {
+    is_renewal(before, result.0, result.1) or is_next(before, result.0, now)
+  }
+
+  claim if succeeds {
+    result.1.drafter == drafter and result.1.expires == now + office.lease
+  }
+
+  // A drafter is only turned away if no task is free, so one whose lease has run out comes back.
+  claim if fails {
+    every task: TaskId { not is_free(before, task, now) }
+  }
+
   // A handout has only letters that were open in its task when it was first collected.
   claim if succeeds {
     is_renewal(before, result.0, result.1) or before.are_open_in(result.0, result.1.added_words)
@@ -91,12 +105,26 @@ pub fn held_by(state: State, drafter: Str, id: HandoutId) -> (TaskId, Handout) {
 }
 
 fn most_urgent_free_task(state: State, now: Moment) -> TaskId? {
-  for row in state.tasks.all_by(it => it.due) {
-    is_held = state.handouts.read(row.key(), handout => now < handout.expires) else false
-    if not is_held { return row.key() }
+  claim if result is some(task) { is_next(state, task, now) }
+  claim if result is none {
+    every task: TaskId { not is_free(state, task, now) }
   }
 
-  none
+  // A proof knows the order of an index's `keys`, but not of a loop over its rows. Only a few tasks
+  // are held at once, so this reads a few, and then more if it has to.
+  var count = 1
+  loop {
+    first = state.tasks.all_by(it => it.due).limit(count).keys()
+    for i, task in first {
+      invariant every held in first[..i] { not is_free(state, held, now) }
+
+      is_held = state.handouts.read(task, handout => now < handout.expires) else false
+      if not is_held { return task }
+    }
+
+    if first.size < count { return none }
+    count *= 2
+  }
 }
 
 // A review is marked against the text that its letter's first reply answered.
@@ -148,4 +176,20 @@ fn compare_letters(
 spec fn is_renewal(before: State, task: TaskId, handout: Handout) -> Bool {
   before.handouts.row(task) is some(earlier)
     and handout == Handout { ..earlier, expires: handout.expires }
+}
+
+// The task is in the queue, and nobody has a lease on it.
+spec fn is_free(state: State, task: TaskId, now: Moment) -> Bool {
+  state.tasks.row(task) is not none
+    and if state.handouts.row(task) is some(lent) { lent.expires <= now }
+}
+
+// It's free, and no free task is due before it.
+spec fn is_next(state: State, task: TaskId, now: Moment) -> Bool {
+  chosen = state.tasks.row(task) else return false
+  is_free(state, task, now) and every other: TaskId {
+    if is_free(state, other, now) and state.tasks.row(other) is some(waiting) {
+      chosen.due <= waiting.due
+    }
+  }
 }

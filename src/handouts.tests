@@ -1,5 +1,5 @@
 import ./desk { Desk }
-import ./samples { ferry, parks, pension }
+import ./samples { ferry, numbered, parks, pension }
 
 fn two_bundles() -> Desk {
   var desk = Desk {}
@@ -54,4 +54,17 @@ test "a handout has its most urgent letter even if there's no time to compare mo
   var desk = two_bundles()
   (_, handout) = collect(edit desk.state, "dana", desk.office, desk.now, "h1", time_limit: 0s)
   expect handout.added_words.keys() == ["cy"]
+}
+
+test "however many tasks are held, the next is found, and a tie goes to the lower number" {
+  var desk = Desk {}
+  for i in 0..20 {
+    _ = desk.submit("w{i}", numbered("w{i}x", 5), received: i % 2)
+  }
+
+  for i in List.filled_by(20, n => n).sorted_by(n => n % 2) {
+    expect desk.collect("drafter{i}").added_words.keys() == ["w{i}"]
+  }
+
+  expect desk.collect("dana") fails Refusal.no_work
 }

@@ -100,6 +100,11 @@ fn submit(
   })
 }
 
+// Tasks go out in this order. The model lets the queue choose their numbers.
+fn rank(desk: Desk, model: Model, task: Str) -> (Int, Int) {
+  (model.due(task), Int(desk.state.letter(model.letters_in(task)[0].reference).task))
+}
+
 fn collect(edit desk: Desk, edit model: Model, drafter: Str) {
   if edit model.loans.first_where(each => each.handout.drafter == drafter) is some(held) {
     expect desk.collect(drafter).added_words.keys() == held.references
@@ -116,12 +121,11 @@ fn collect(edit desk: Desk, edit model: Model, drafter: Str) {
     return
   }
 
-  // The model lets the queue choose among the tasks that are due on the same day.
   handout = desk.collect(drafter)
   task = model.letters.first_where(
     letter => letter.reference == handout.added_words.key_at(0)
   )?.task else panic("a closed letter was handed out")
-  expect free.has(task) and free.all(other => model.due(task) <= model.due(other))
+  expect free.has(task) and free.all(other => rank(desk, model, task) <= rank(desk, model, other))
 
   lent = copy model.letters_in(task).first_items(desk.office.handout_letters)
   references = lent.map(letter => letter.reference)
