@@ -1,6 +1,6 @@
 // Lends tasks to drafters. A handout records just what its drafter was shown.
-import ./letters { HandoutId, Reference, TaskId }
-import ./office { Office }
+import ./letters { HandoutId, Letter, Reference, TaskId }
+import ./office { HandoutLetters, Office }
 import ./passages
 import ./refusal { Refusal }
 import ./state { Handout, is_count_of, State }
@@ -29,6 +29,13 @@ pub fn collect(
 
   claim if succeeds {
     result.1.drafter == drafter and result.1.expires == now + office.lease
+  }
+
+  // No letter is left waiting in a free task if it's due before all of those that went out.
+  claim if succeeds and before.delays_no_letter() and before.hurries_no_task() {
+    is_renewal(before, result.0, result.1) or any reference, _ in result.1.added_words {
+      before.letters.row(reference) is some(first) and is_most_urgent(before, first, now)
+    }
   }
 
   // A drafter is only turned away if no task is free, so one whose lease has run out comes back.
@@ -142,7 +149,7 @@ fn compare_letters(
   state: State,
   task: TaskId,
   representative: Text,
-  max_letters: Int,
+  max_letters: HandoutLetters,
   time_limit: Duration,
 ) -> Map<Reference, Int> {
   claim state.are_open_in(task, result)
@@ -150,15 +157,21 @@ fn compare_letters(
     state.texts.row(reference) is some(text) and is_count_of(representative, text, added)
   }
 
+  // It has the task's most urgent letter, however few it has room or time for.
+  claim every other: Reference {
+    if state.letters.row(other) is some(letter) and letter.is_open_in(task) {
+      any reference, _ in result {
+        state.letters.row(reference) is some(lent) and lent.due <= letter.due
+      }
+    }
+  }
+
   deadline = Clock.monotonic() + time_limit
   original = Words(representative)
   var added_words = Map<Reference, Int>()
-  references = state.letters.all_by(it => it.open).under(task).limit(max_letters).keys()
-  prove every each in references {
-    state.letters.row(each) is some(letter) and letter.is_open_in(task)
-  }
-
-  for reference in references {
+  references = most_urgent_references(state, task, max_letters)
+  for i, reference in references {
+    invariant i == 0 or added_words.has(references[0])
     invariant state.are_open_in(task, added_words)
     invariant every done, added in added_words {
       state.texts.row(done) is some(text) and is_count_of(representative, text, added)
@@ -168,7 +181,22 @@ fn compare_letters(
     if Clock.monotonic() >= deadline { break }
   }
 
+  prove references.is_empty() or added_words.has(references[0])
   added_words
+}
+
+fn most_urgent_references(state: State, task: TaskId, limit: HandoutLetters) -> List<Reference> {
+  claim every each in result {
+    state.letters.row(each) is some(letter) and letter.is_open_in(task)
+  }
+
+  claim every other: Reference {
+    if state.letters.row(other) is some(letter) and letter.is_open_in(task) {
+      result.size > 0 and state.letters.row(result[0]) is some(first) and first.due <= letter.due
+    }
+  }
+
+  state.letters.all_by(it => it.open).under(task).limit(limit).keys()
 }
 
 // ## Terms for the claims
@@ -190,6 +218,16 @@ spec fn is_next(state: State, task: TaskId, now: Moment) -> Bool {
   is_free(state, task, now) and every other: TaskId {
     if is_free(state, other, now) and state.tasks.row(other) is some(waiting) {
       chosen.due <= waiting.due
+    }
+  }
+}
+
+spec fn is_most_urgent(state: State, first: Letter, now: Moment) -> Bool {
+  every reference: Reference {
+    if state.letters.row(reference) is some(letter)
+        and letter.stage is not :closed
+        and is_free(state, letter.task, now) {
+      first.due <= letter.due
     }
   }
 }

@@ -31,6 +31,7 @@ pub fn submit(
   }
 
   claim if (old state).delays_no_letter() { state.delays_no_letter() }
+  claim if (old state).hurries_no_task() { state.hurries_no_task() }
   claim if (old state).keeps_reviews_apart() { state.keeps_reviews_apart() }
   claim identical(state.outbox, (old state).outbox)
 

@@ -15,6 +15,21 @@ pub spec fn State.delays_no_letter(self) -> Bool {
 
 pub proof fn new_state_delays_no_letter() { claim State {}.delays_no_letter() }
 
+// Each task has an open letter that's due on its day. So it's due with its oldest, and no sooner.
+pub spec fn State.hurries_no_task(self) -> Bool {
+  every id: TaskId { @is_due_with_a_letter(id) }
+}
+
+pub proof fn new_state_hurries_no_task() { claim State {}.hurries_no_task() }
+
+pub spec fn State.is_due_with_a_letter(self, id: TaskId) -> Bool {
+  if @tasks.row(id) is some(task) {
+    any reference: Reference {
+      @letters.row(reference) is some(letter) and letter.is_open_in(id) and letter.due == task.due
+    }
+  }
+}
+
 // ## Individual review
 
 // Each letter in a handout is still open in that task. Its count is the one for its own text,

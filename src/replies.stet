@@ -62,6 +62,7 @@ pub fn acknowledge(edit state: State, drafter: Str, acknowledgment: Acknowledgme
 
   // **Due dates.** The reviews, and the letters that stay in the bundle, are queued in time.
   claim if before.delays_no_letter() { state.delays_no_letter() }
+  claim if before.hurries_no_task() and before.has_true_counts() { state.hurries_no_task() }
 
   // **Counts.** The counts that decide a review are those of the letters' own texts.
   claim if before.has_true_counts() { state.has_true_counts() }
@@ -153,6 +154,11 @@ fn settle_letters(edit state: State, handout: Handout, flagged: Set<Reference>) 
 
   claim if (old state).delays_no_letter() { state.delays_no_letter() }
   claim if (old state).keeps_reviews_apart() { state.keeps_reviews_apart() }
+  claim every task: TaskId {
+    if (old state).hurries_no_task() and (old state).are_open_in(task, handout.added_words) {
+      every other: TaskId { other == task or state.is_due_with_a_letter(other) }
+    }
+  }
 
   var reviews = 0
   for reference, added_words in handout.added_words {
@@ -165,6 +171,11 @@ fn settle_letters(edit state: State, handout: Handout, flagged: Set<Reference>) 
     }
 
     invariant if (old state).keeps_reviews_apart() { state.keeps_reviews_apart() }
+    invariant every task: TaskId {
+      if (old state).hurries_no_task() and (old state).are_open_in(task, handout.added_words) {
+        every other: TaskId { other == task or state.is_due_with_a_letter(other) }
+      }
+    }
 
     var letter = state.letter(reference)
     is_above_threshold = letter.stage is :bundled and added_words > handout.threshold

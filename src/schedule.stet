@@ -20,6 +20,8 @@ pub fn reschedule(edit state: State, id: TaskId) {
     }
   }
 
+  claim state.is_due_with_a_letter(id)
+
   match state.most_urgent_letter(id) {
     some(letter) => state.tasks.put(id, Task { kind: letter.stage.task_kind(), due: letter.due })
     none => state.tasks.remove(id)

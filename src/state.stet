@@ -117,6 +117,9 @@ pub State is saved_state.Stored {
     // No letter waits in a task that's due after it, whichever request made the change.
     if not tx.skips_proof {
       proved require if before.delays_no_letter() { after.delays_no_letter() }
+      proved require if before.hurries_no_task() and before.has_true_counts() {
+        after.hurries_no_task()
+      }
     }
 
     only_answered_change = after.letters.all_changes(before.letters, (reference, was, _) => {
