@@ -98,6 +98,14 @@ pub fn collect(
 
 // Gives a task back unanswered.
 pub fn release(edit state: State, drafter: Str, id: HandoutId) {
+  // It ends only that drafter's own handout.
+  claim every task: TaskId {
+    state.handouts.row(task) == (old state).handouts.row(task)
+      or ((old state).handouts.row(task) is some(lent)
+        and lent.id == id
+        and lent.drafter == drafter)
+  }
+
   claim identical(state.outbox, (old state).outbox)
 
   (task, _) = held_by(state, drafter, id)

@@ -20,6 +20,17 @@ pub data Acknowledgment is Json {
 pub fn acknowledge(edit state: State, drafter: Str, acknowledgment: Acknowledgment) -> Receipt {
   spec before = old state
 
+  // **Who may reply.** A first reply is accepted just if it's from the handout's drafter, and flags
+  // only that handout's letters.
+  claim if before.replies.row(acknowledgment.handout) is none {
+    succeeds == any task: TaskId {
+      before.handouts.row(task) is some(lent)
+        and lent.id == acknowledgment.handout
+        and lent.drafter == drafter
+        and every reference in acknowledgment.review { lent.added_words.has(reference) }
+    }
+  }
+
   // **Late letters.** A letter that wasn't in the handout is left exactly as it was.
   claim every reference: Reference {
     state.letters.row(reference) == before.letters.row(reference) or any task: TaskId {
