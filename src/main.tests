@@ -317,6 +317,57 @@ test "whatever fails, a reply happens whole or not at all, and a retry doesn't r
   })
 }
 
+test "whatever fails, a handout that a drafter was shown is kept, without the later letters" {
+  with_server(() => {
+    _ = submit("ann", ferry)
+    first_try = simulate(() => collect("dana"))
+    reconnect_all()
+    _ = submit("bo", ferry)
+
+    brief = collect("dana")
+    if member(first_try, "task") == "1" {
+      expect member(brief, "handout") == member(first_try, "handout")
+      expect member(brief, "letters") == "1"
+    }
+
+    expect member(collect("eli"), "error") == "no_work"
+    expect member(reply("dana", brief, "It stays."), "closed") == member(brief, "letters")
+  })
+}
+
+test "whatever fails, a message that's confirmed as sent is gone for good, and no other is" {
+  with_server(() => {
+    for name in ["ann", "bo"] { _ = submit(name, ferry) }
+    brief = collect("dana")
+    receipt = reply("dana", brief, "It stays.")
+    request = json.object().put("op", "sent").put("handout", member(brief, "handout"))
+    sent = request.put("writer", "ann@example.org").finish()
+    first_try = simulate(() => send("mailroom", sent))
+    reconnect_all()
+
+    second_try = send("mailroom", sent)
+    if first_try == `{"removed":true}` { expect second_try == `{"removed":false}` }
+    expect reply("dana", brief, "It stays.") == receipt
+    expect waiting_messages() == ["bo@example.org: It stays."]
+  })
+}
+
+test "a reply that races with its own repeat takes effect once" {
+  with_server(() => {
+    _ = submit("ann", ferry)
+    _ = submit("bo", "{ferry} {pension}")
+    brief = collect("dana")
+    _ = send("dana again", sign_in_line("drafter", "dana"))
+    receipts = simulate(only: [], () => {
+      tasks.map_index(2, i => reply(["dana", "dana again"][i], brief, "It stays."))
+    })
+
+    expect receipts.all(receipt => receipt == `{"messages":2,"closed":1,"reviews":1}`)
+    expect waiting_messages() == ["ann@example.org: It stays.", "bo@example.org: It stays."]
+    expect member(send("dana", `{"op":"queue"}`), "total") == "1"
+  })
+}
+
 test "the office's options set the due dates, the threshold, the lease and a handout's size" {
   options = "--answer-days 5 --threshold 0 --lease 2m --handout-letters 2".words().list()
   with_options(options, () => {
