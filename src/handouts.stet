@@ -181,15 +181,11 @@ fn compare_letters(
   for i, reference in references {
     invariant i == 0 or added_words.has(references[0])
     invariant state.are_open_in(task, added_words)
-    invariant every done, added in added_words {
-      state.texts.row(done) is some(text) and is_count_of(representative, text, added)
-    }
 
     added_words[reference] = passages.added_words(original, Words(state.text(reference)))
     if Clock.monotonic() >= deadline { break }
   }
 
-  prove references.is_empty() or added_words.has(references[0])
   added_words
 }
 

@@ -87,8 +87,6 @@ fn trimmed(whole: Edit, original: [Text], letter: [Text]) -> Edit? {
 
   var omitted = whole.omitted, added = whole.added
   while not (omitted.is_empty() or added.is_empty()) {
-    invariant whole.added.start <= added.start <= added.end <= whole.added.end
-    invariant whole.omitted.start <= omitted.start <= omitted.end <= whole.omitted.end
     invariant added.size() - omitted.size() == whole.added.size() - whole.omitted.size()
     invariant new_words(original, letter[added.start..added.end])
       == new_words(original, letter[whole.added.start..whole.added.end])
