@@ -3,16 +3,17 @@
 ## Open questions
 - **What is the office's threshold?** SPEC.md gives no number. It's 12 added words by default, which lets a signature and a short address through. A question shorter than that is marked, but is reviewed only if the drafter asks. `--threshold 0` reviews every addition.
 - **Is a passage still personal if many writers add it?** If more than half of a campaign's first 15 writers have it, it's part of the representative text, and the bundle's reply has to answer it. Otherwise it's an addition in each letter. So if organizers add a paragraph later, each such copy is reviewed.
+- **Does a question need a review if nobody else has written yet?** Until a second writer joins a campaign, its representative text is the whole first letter, even if that writer also sends plain copies. A bundle that's collected then shows the question as part of that text, and its reply, which only that writer gets, closes the letter.
 - **Should a letter that goes to review get the bundle's reply too?** It does, since SPEC.md says that each writer gets a message. Its review then makes a second one. That's so even if the drafter flagged it for disagreeing with the campaign.
 - **How long does the office have to answer?** It's 30 calendar days by default. Weekends and holidays aren't considered.
 - **How long are letters kept?** For ever. Nothing erases a letter or a reply.
 
 ## Rules that must always hold
 1. A reply closes only the letters that were in the bundle when it was handed out.
-2. A letter with added text above the office's threshold always gets individual review.
+2. A letter with added text above the office's threshold always gets individual review, in a task of its own.
 3. A bundle is due as early as its oldest letter, and the task that's due first is handed out first.
 4. A letter's due date never changes, even when it returns to the queue.
-5. A reply makes exactly one message for each writer whom it answers, however often it's sent.
+5. A reply makes exactly one message for each writer whom it answers, however often it's sent. The message lists only their letters, and nobody else gets one.
 6. No two drafters hold the same task, and a task that a drafter abandons comes back.
 7. Nothing that the server has confirmed is lost, even if the power fails.
 

@@ -139,7 +139,8 @@ pub State is saved_state.Stored {
 
     tx.guard_rule("a letter that's above the threshold goes to review", additions_are_reviewed)
 
-    // That rule trusts the handout's counts. These tie them to the letters' texts.
+    // That rule trusts the handout's counts. These tie them to the letters' texts, and give each
+    // review a task of its own.
     if not tx.skips_proof {
       proved require if before.has_true_counts() { after.has_true_counts() }
       proved require if before.has_true_counts() { skips_no_review(before, after) }
@@ -147,6 +148,7 @@ pub State is saved_state.Stored {
       proved require if before.keeps_reviews_apart() { after.keeps_reviews_apart() }
     }
 
+    // No request makes a message for anyone else, or makes one a second time.
     if not tx.skips_proof {
       proved require sends_only_answers(before, after) and keeps_replies(before, after)
     }
