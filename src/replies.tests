@@ -71,6 +71,23 @@ test "so is one that borrows a phrase from the campaign" {
   expect desk.reply(handout).reviews == 2
 }
 
+test "so are two different questions that happen to have some of the same words" {
+  (first, second) = each(
+    (
+      "I would like to know why my late husband's pension stopped in May this year.",
+      "I would like to know when our daughter's visa will be ready for her.",
+    ),
+    (
+      "My pension stopped in May and nobody there will explain it to me.",
+      "Could your office find my daughter's visa application and then please call me?",
+    ),
+  )
+  var desk = desk_with([("bo", "{ferry} {first}"), ("cy", "{ferry} {second}")])
+  handout = desk.collect("dana")
+  expect desk.reply(handout) == Receipt { messages: 3, closed: 1, reviews: 2 }
+  expect handout.representative == ferry
+}
+
 test "so is one that arrives alone, after its campaign was answered" {
   var desk = desk_with([])
   _ = desk.reply(desk.collect("dana"))
