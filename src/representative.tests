@@ -73,6 +73,46 @@ test "it does even if it quotes the words on both sides of itself, out of order"
   expect counts_in_full([:quote(1, 3), :quote(0, 3)], 2, 0)
 }
 
+// Writers who have never met still use the same everyday phrases.
+table Phrase | words: Str {
+  nothing    | ""
+  me         | "me"
+  please     | "please"
+  tell_me    | "can you tell me"
+  to_know    | "I would like to know"
+}
+
+type Place = first | middle | last
+data Question { opening: Phrase, middle: Phrase, closing: Phrase, place: Place }
+type Questions = List<Question?> where 2 <= it.size <= 5
+
+// More than half of its words are in nobody else's letter.
+fn Question.text(self, writer: Int) -> Text {
+  (start, end) = (numbered("w{writer}a", 8), numbered("w{writer}z", 8))
+  "{@opening.words} {start} {@middle.words} {end} {@closing.words}".trim() + "?"
+}
+
+fn Question.letter(self, writer: Int) -> Text {
+  match @place {
+    :first => "{@text(writer)} {ferry}"
+    :middle => ferry.replace("Please", "{@text(writer)} Please")
+    :last => "{ferry} {@text(writer)}"
+  }
+}
+
+test "no part of a personal question passes for the campaign's, whatever others ask" (
+  questions: Questions,
+) {
+  letters = List.filled_by(questions.size, i => questions[i]?.letter(i) else ferry)
+  text = common_text(letters) else panic("the letters are a close match")
+  expect Words(text).keys == Words(ferry).keys
+  for i, question in questions {
+    if question is some(asked) {
+      expect passages.added_words(Words(text), Words(letters[i])) == Words(asked.text(i)).keys.size
+    }
+  }
+}
+
 test "there's none if it wouldn't be a close match for every letter" {
   expect common_text([ferry, ferry, parks]) is none
   expect common_text([ferry, "{ferry} {numbered("a", 200)}"]) is none
