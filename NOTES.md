@@ -25,6 +25,7 @@
 - The search for a match samples each campaign's runs, so it can miss a marginal one. The letter then begins its own bundle.
 - A campaign is remembered after its letters are closed, so a later copy reopens the same task and is marked against the same text.
 - Two letters are from the same writer only if `writer` is exactly the same. A writer has one say in a representative text, however many copies they send.
+- Until a campaign has 15 writers, a sentence that's mostly a writer's own, with at least three words of theirs, has no say in the representative text. So a phrase that two questions share by chance counts as added in both. A sentence ends at a full stop, a question or exclamation mark, or a blank line.
 - A phrase that a writer quotes from the campaign counts as added. If the same words come just before and just after an addition, the representative text has them once.
 - A handout keeps the threshold and the representative text that it was collected with. A new `--answer-days` applies only to new letters.
 - Of two tasks that are due on the same day, the one with the lower number goes first.

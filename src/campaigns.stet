@@ -1,13 +1,10 @@
 // Decides which campaign a letter belongs to. A letter that's like no other begins its own, since
 // it may be the first of thousands.
 import ./letters { Body, Reference, TaskId, Writer }
-import ./representative
+import ./representative { panel_size }
 import ./runs { Run }
 import ./state { Campaign, State }
 import ./words { Words }
-
-// The representative text is settled once this many writers have had a say in it.
-const panel_size = 15
 
 // These bound the search. If they hide a match, that only makes one more bundle.
 const max_campaigns_per_run = 32

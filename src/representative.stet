@@ -5,8 +5,16 @@
 import ./runs { Run, run_length }
 import ./words { Words }
 
+// The representative text is settled once this many writers have had a say in it.
+pub const panel_size = 15
+
 // The positions of some consecutive runs.
 data Stretch { start: Size, end: Size }
+
+// The positions of the words that those runs have, from the first to just past the last.
+fn Stretch.words_in(self, text: Words) -> (Size, Size) {
+  (max(@start + 1 - run_length, 0), min(@end, text.keys.size))
+}
 
 // Returns what more than half of the letters have in common, as the most typical one wrote it.
 // Returns none unless each of them is a close match for that.
@@ -14,7 +22,14 @@ pub fn common_text(letters: [Text]) -> Text? {
   texts = letters.map(letter => Words(letter))
   run_lists = texts.map(text => runs.in_order(text.keys))
   run_sets = run_lists.map(list => Set.of(list))
-  common = majority_runs(run_lists)
+  var common = majority_runs(run_lists)
+
+  // Most of a few writers may use a phrase by chance, such as "I would like to know". If most of a
+  // full panel do, the campaign has prompted it.
+  if letters.size < panel_size {
+    common = majority_runs(texts.map(text => runs_outside_own_sentences(text, common)))
+  }
+
   typical = try run_sets.find_min_by(set => (-set.count(run => common.has(run)), set.size))
 
   // Closing a gap restores the runs that cross it, and only then is a quotation of those a repeat.
@@ -43,11 +58,35 @@ fn majority_runs(run_lists: [List<Run>]) -> Map<Run, Int> {
   times
 }
 
+// A sentence is the writer's own if most of its words are, and there are enough of them for a run.
+fn runs_outside_own_sentences(text: Words, common: Map<Run, Int>) -> List<Run> {
+  in_order = runs.in_order(text.keys)
+  var is_own = List.filled(text.keys.size, true)
+  for stretch in without_quotations(in_order, common) {
+    (first, end) = stretch.words_in(text)
+    for i in first..end { is_own[i] = false }
+  }
+
+  var outside = List<Run>(), next_run: Size = 0, start: Size = 0
+  for end in 1..=text.keys.size {
+    if end < text.keys.size and not text.ends_sentence(end - 1) { continue }
+    own = is_own[start..end].count(each => each)
+    if 2 * own > end - start and own >= run_length {
+      if next_run < start { outside.extend(in_order[next_run..start]) }
+      next_run = end + run_length - 1
+    }
+
+    start = end
+  }
+
+  outside + in_order[next_run..]
+}
+
 fn without_own_words(text: Words, common: Map<Run, Int>) -> Text {
   var is_kept = List.filled(text.keys.size, false), kept = List<Text>()
   for stretch in without_quotations(runs.in_order(text.keys), common) {
     // An addition may end with the words that came before it, or start with those that follow it.
-    (first, end) = (max(stretch.start + 1 - run_length, 0), min(stretch.end, text.keys.size))
+    (first, end) = stretch.words_in(text)
     start = first + overlap(kept, text.keys[first..end])
     for i in start..end { is_kept[i] = true }
     kept.extend(text.keys[start..end])

@@ -113,6 +113,20 @@ test "no part of a personal question passes for the campaign's, whatever others 
   }
 }
 
+test "a short question doesn't lend its words to a long one" {
+  long = "I would like to know why my late husband's pension stopped in May this year."
+  expect common_text(["{ferry} I would like to know more.", "{ferry} {long}"]) == ferry
+}
+
+test "a form's blanks are left out, and its long prompts are kept once the panel is full" {
+  letters = List.filled_by(panel_size, i => {
+    "My name is n{i} and I live in t{i}. {ferry} I care because {numbered("w{i}x", 9)}."
+  })
+
+  expect common_text(letters[..2]) == "My name is and I live in {ferry}"
+  expect common_text(letters) == "My name is and I live in {ferry} I care because"
+}
+
 test "there's none if it wouldn't be a close match for every letter" {
   expect common_text([ferry, ferry, parks]) is none
   expect common_text([ferry, "{ferry} {numbered("a", 200)}"]) is none

@@ -54,6 +54,13 @@ pub fn Words.passage(self, start: Size, end: Size) -> Str {
   if start == end { "" } else { @text[@spans[start].start..@spans[end - 1].end] }
 }
 
+// Whether a full stop, a question mark, an exclamation mark or a blank line follows the word.
+pub fn Words.ends_sentence(self, index: Size) -> Bool {
+  written = @text[@offset(index)..@offset(index + 1)]
+  written.count("\n") >= 2
+    or written.chars.any(c => c is '.' | '?' | '!' | '。' | '？' | '！' | '؟' | '।')
+}
+
 fn kind_of(c: Char) -> CharKind {
   if c is 'a'..='z' | 'A'..='Z' | '0'..='9' { return :letter }
   if c is '\'' | '’' | 'ʼ' { return :silent }

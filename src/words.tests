@@ -21,6 +21,12 @@ test "a passage keeps the punctuation that touches it" {
   expect words.offset(1) == 8 and words.offset(6) == words.text.size
 }
 
+test "a sentence ends at a stop or a blank line, and not where a line was wrapped" {
+  words = Words("Dear Minister,\r\n\r\nwhy\nnot ? \"Help us.\" 好。Now")
+  ends = List.filled_by(words.keys.size, i => i).filter(i => words.ends_sentence(i))
+  expect ends.map(i => words.keys[i]) == ["minister", "not", "us", "好"]
+}
+
 test "each word's passage is that word" (text: Text) {
   words = Words(text)
   for i, key in words.keys { expect Words(words.passage(i, i + 1)).keys == [key] }
