@@ -54,3 +54,13 @@ test "a campaign is found among many letters that open in the same way" {
 
   expect desk.submit("bo", "{ferry} {pension}").task == id
 }
+
+test "a short campaign stays one bundle while longer letters quote it" {
+  var desk = Desk {}
+  slogan = "Please keep the Gull Island ferry running all winter."
+  id = desk.submit("ann", "{slogan} Ann Lee").task
+  for i in 0..100 {
+    expect desk.submit("copy{i}", "{slogan} {numbered("name{i}x", 2)}").task == id
+    expect desk.submit("own{i}", "Hello{i}. {slogan} {numbered("w{i}x", 23)}").task != id
+  }
+}
