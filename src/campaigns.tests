@@ -64,3 +64,26 @@ test "a short campaign stays one bundle while longer letters quote it" {
     expect desk.submit("own{i}", "Hello{i}. {slogan} {numbered("w{i}x", 23)}").task != id
   }
 }
+
+type Place = first | middle | last
+
+// Each of these letters has the whole campaign, and too much else to match it or each other.
+fn submit_quotations(edit desk: Desk, name: Str, count: Size, size: Size, place: Place) {
+  for i in 0..count {
+    var parts: List<Text> = [numbered("{name}{i}a", 2 * size), numbered("{name}{i}z", size)]
+    parts.insert(Int(place), numbered("c", size))
+    _ = desk.submit("{name}{i}", parts.join(" "))
+  }
+}
+
+test "a copy finds a campaign that has two writers, whatever came before them or since" {
+  var desk = Desk {}
+  (size, place) = (each(6, 9, 14), each(Place.all))
+  campaign = numbered("c", size)
+  submit_quotations(edit desk, "before", each(0, 20, 60), size, place)
+  id = desk.submit("ann", "{campaign} Ann Lee").task
+  expect desk.submit("bo", "{campaign} Bo Roy").task == id
+  submit_quotations(edit desk, "since", each(0, 20, 60), size, place)
+  expect desk.submit("cy", "{campaign} Cy Fox").task == id
+  expect desk.submit("di", campaign).task == id
+}
