@@ -22,7 +22,7 @@
 - Case, spacing and punctuation are ignored when words are compared, and accents aren't. Each emoji is a word, and so is each character of Chinese, Japanese, Thai, Lao, Khmer or Burmese.
 - Added words are totaled over a letter, and omitted ones aren't subtracted. A moved passage counts as added, and so do one or two unchanged words between two changes.
 - A letter joins the closest campaign that it matches, or the older of two that are as close. It never moves to another, and campaigns never merge.
-- The search for a match samples each campaign's runs, so it can miss a marginal one. The letter then begins its own bundle.
+- The search for a match samples each campaign's runs, so it can miss a marginal one. It can also miss a short campaign that still has one writer, if dozens of longer letters have quoted it since. The letter then begins its own bundle.
 - A campaign is remembered after its letters are closed, so a later copy reopens the same task and is marked against the same text.
 - Two letters are from the same writer only if `writer` is exactly the same. A writer has one say in a representative text, however many copies they send.
 - Until a campaign has 15 writers, a sentence that's mostly a writer's own, with at least three words of theirs, has no say in the representative text. So a phrase that two questions share by chance counts as added in both. A sentence ends at a full stop, a question or exclamation mark, or a blank line.

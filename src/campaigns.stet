@@ -47,15 +47,22 @@ fn close_matches(state: State, letter_runs: Set<Run>) -> List<TaskId> {
   matches.sorted().map(((_, id)) => id)
 }
 
-// The campaigns whose sketches have the most runs of the letter.
+// The campaigns whose sketches have the most runs of the letter, and then the fewest others.
 fn candidates(state: State, letter_runs: Set<Run>) -> List<TaskId> {
   var hits = Map<TaskId, Int>()
   for run in letter_runs {
-    newest_first = state.campaigns.all_with_key(it => it.run, run).reversed()
-    for id in newest_first.limit(max_campaigns_per_run).keys() { hits.increment(id) }
+    // Personal letters that quote a campaign each begin their own, and mustn't crowd it out.
+    largest_first = state.campaigns.all_by(it => it.run).under(run).reversed()
+    for id in largest_first.limit(max_campaigns_per_run).keys() { hits.increment(id) }
   }
 
-  copy hits.keys().sorted_by(id => (-hits[id], id)).first_items(max_candidates)
+  ranked = hits.map((id, count) => {
+    sketch_size = state.campaigns.read(id, campaign => campaign.sketch.size)
+      else panic("the id came from this table's index")
+    (-count, sketch_size, id)
+  })
+
+  ranked.sorted().first_items(max_candidates).map(((_, _, id)) => id)
 }
 
 // Returns false if the letter and the campaign's panel have too little in common.

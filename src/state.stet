@@ -69,11 +69,12 @@ pub data Campaign {
   sketch: List<Run>,       // A sample of that text's runs.
 }
 
-pub data CampaignIndexes { run: store.Index<Run> }
+// The campaigns by each run in their sketches, and then by the size of their panels.
+pub data CampaignIndexes { run: store.Index<(Run, Size)> }
 
 pub CampaignIndexes is store.Indexes<TaskId, Campaign> {
   fn add_keys(edit self, _id: TaskId, campaign: Campaign) {
-    for run in campaign.sketch { @run.add(run) }
+    for run in campaign.sketch { @run.add((run, campaign.panel.size)) }
   }
 }
 
