@@ -88,6 +88,11 @@ test "so are two different questions that happen to have some of the same words"
   expect handout.representative == ferry
 }
 
+test "so is one in Yi, which has no spaces" {
+  var desk = desk_with([("bo", "{ferry} ꆈꌠꉙꃅꄷꀉꂿꇬꄉꉉꇬꉢꆏꈍꇈꀕꑌꌊꆹꅉꄮꉆꑟꐥꀋꐥ？")])
+  expect desk.reply(desk.collect("dana")) == Receipt { messages: 2, closed: 1, reviews: 1 }
+}
+
 test "so is one that arrives alone, after its campaign was answered" {
   var desk = desk_with([])
   _ = desk.reply(desk.collect("dana"))
