@@ -14,6 +14,29 @@ test "each emoji is a word, and so is each character of a script that has no spa
   expect Words("my 养老金。ok🙏🙏").keys == ["my", "养", "老", "金", "ok", "🙏", "🙏"]
 }
 
+test "a passage is never one long word in a living script that has no spaces" {
+  letter = each(
+    "养",  // Chinese
+    "ㄅ",  // Bopomofo
+    "か",  // Hiragana
+    "カ",  // Katakana
+    "ꆈ",  // Yi
+    "ก",   // Thai
+    "ກ",   // Lao
+    "ក",   // Khmer
+    "က",   // Burmese
+    "ᨠ",   // Tai Tham
+    "ᥐ",   // Tai Le
+    "ᦂ",   // New Tai Lue
+    "ꪀ",   // Tai Viet
+    "ꦏ",   // Javanese
+    "ᬓ",   // Balinese
+    "ᨀ",   // Buginese
+    "ᯂ",   // Batak
+  )
+  expect Words(letter.repeat(20)).keys.size == 20
+}
+
 test "a passage keeps the punctuation that touches it" {
   words = Words("Well -- is it \"only\n$5\"? No.")
   expect words.passage(1, 5) == "is it \"only\n$5\"?"
