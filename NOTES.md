@@ -19,7 +19,7 @@
 
 ## Other rules
 - A letter that's like no other is a bundle of one. Its whole text is the representative text, so the drafter's reply is its individual review, and closes it.
-- Case, spacing and punctuation are ignored when words are compared, and accents aren't. Each emoji is a word, and so is each character of Chinese, Japanese, Thai, Lao, Khmer or Burmese.
+- Case, spacing and punctuation are ignored when words are compared, and accents aren't. Each emoji is a word, and so is each character of a script that has no spaces, such as Chinese, Japanese, Thai or Javanese.
 - Added words are totaled over a letter, and omitted ones aren't subtracted. A moved passage counts as added, and so do one or two unchanged words between two changes.
 - A letter joins the closest campaign that it matches, or the older of two that are as close. It never moves to another, and campaigns never merge.
 - The search for a match samples each campaign's runs, so it can miss a marginal one. It can also miss a short campaign that still has one writer, if dozens of longer letters have quoted it since. The letter then begins its own bundle.

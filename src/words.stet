@@ -77,5 +77,10 @@ fn kind_of(c: Char) -> CharKind {
 
 // If a whole sentence in such a script were one word, it would never be over the threshold.
 fn is_written_without_spaces(c: Char) -> Bool {
-  unicode.script(c) is :han | :hiragana | :katakana | :thai | :lao | :khmer | :myanmar
+  match unicode.script(c) {
+    :han | :bopomofo | :hiragana | :katakana | :yi => true
+    :thai | :lao | :khmer | :myanmar | :tai_tham | :tai_le | :new_tai_lue | :tai_viet => true
+    :javanese | :balinese | :buginese | :batak => true
+    else => false
+  }
 }
