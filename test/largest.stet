@@ -95,6 +95,22 @@ fn try_slowest_letters(port: net.Port) {
   check(answer_all(port).closed == texts.size, "each long letter is closed")
 }
 
+// The longest reply, which flags every letter of a full handout by the longest reference.
+fn try_largest_reply(port: net.Port) {
+  name = "r".repeat(60)
+  submit_all(port, name, List.filled(10_000, numbered("flagged", 20)))
+  socket = net.connect("127.0.0.1", port)
+  var connection = signed_in(socket, "drafter")
+  cover = ask(edit connection, `{"op":"collect"}`)
+  review = List.filled_by(cover.at("letters").int(), _ => {
+    Text(receive(edit connection).at("reference").text())
+  })
+
+  request = json.object().put("op", "reply").put("handout", cover.at("handout").text())
+  line = request.put("text", "x".repeat(largest_text)).put("review", review).finish()
+  check(ask(edit connection, line).at("reviews").as_int() == 10_000, "each letter can be flagged")
+}
+
 fn try_outbox(port: net.Port) {
   socket = net.connect("127.0.0.1", port)
   var connection = signed_in(socket, "mailroom")
@@ -123,5 +139,6 @@ fn main() {
   try_largest_bundle(port)
   try_slowest_letters(port)
   try_outbox(port)
+  try_largest_reply(port)
   check(exec.stop(server, :term, 20s) is :exited(0), "the server stops cleanly")
 }
