@@ -129,7 +129,7 @@ test "a bad line closes the connection, and the lines after it aren't run" {
       `{"op":"status","reference":"a b"}`,
       `{"op":"status","reference":"a","extra":1}`,
       `{"op":"submit","reference":"a","writer":"a","text":" "}`,
-      "x".repeat(500_000),
+      `{"op":"queue"}`.pad_end(2_100_000),
     )
     next = `{"op":"submit","reference":"ann","writer":"ann","text":"Hello."}`
     response = write_bytes("mailroom", "{bad}\n{next}\n", 10s)

@@ -22,8 +22,9 @@ import ./words { Words }
 
 const max_sign_in_size = 1 << 10
 
-// This leaves room for the longest text, even if JSON spends six bytes on each of its bytes.
-const max_line_size = 400 << 10
+// This leaves room for a reply that has the longest text and flags every letter of a full handout,
+// with the escapes that JSON needs for them.
+const max_line_size = 2 << 20
 
 pub const options: listener.Options = listener.Options {
   idle_timeout: 30m,
