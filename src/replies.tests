@@ -42,6 +42,12 @@ test "only an addition that's above the threshold goes to review" {
   expect ["bo", "cy", "di"].map(name => stage(desk, name)) == ["closed", "review", "review"]
 }
 
+test "a signature isn't reviewed for ending in a flag" {
+  signature = "Sincerely, Bo Roy, 12 Main Street, Gull Island, Nova Scotia, Canada 🇨🇦"
+  var desk = desk_with([("bo", "{ferry} {signature}")])
+  expect desk.reply(desk.collect("dana")) == Receipt { messages: 2, closed: 2, reviews: 0 }
+}
+
 test "a review is a task of its own with the original due date, and its reply closes the letter" {
   var desk = desk_with([("bo", "{ferry} {pension}"), ("cy", "{ferry} {visa}")])
   _ = desk.reply(desk.collect("dana"))
