@@ -14,6 +14,25 @@ test "each emoji is a word, and so is each character of a script that has no spa
   expect Words("my 养老金。ok🙏🙏").keys == ["my", "养", "老", "金", "ok", "🙏", "🙏"]
 }
 
+table Emoji | written: Str {
+  plain     | "🙏"
+  selected  | "❤️"
+  skin_tone | "👍🏽"
+  country   | "🇨🇦"
+  region    | "🏴\u{e0067}\u{e0062}\u{e0077}\u{e006c}\u{e0073}\u{e007f}"
+  family    | "👨\u{200d}👩\u{200d}👧"
+  nurse     | "👩🏾\u{200d}⚕️"
+}
+
+test "an emoji is one whole word, however it's made and whatever is beside it" (
+  emoji: List<Emoji>,
+  is_spaced: Bool,
+) {
+  parts = ["a"] + emoji.map(each => each.written) + ["z"]
+  words = Words(parts.join(if is_spaced { " " } else { "" }))
+  expect emoji.is_empty() or List.filled_by(words.keys.size, i => words.passage(i, i + 1)) == parts
+}
+
 test "a passage is never one long word in a living script that has no spaces" {
   letter = each(
     "养",  // Chinese
