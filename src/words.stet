@@ -14,24 +14,27 @@ pub type Words {
 type CharKind =
   | letter      // It begins a word or continues one.
   | whole_word  // It's a word by itself.
+  | symbol      // So is this, with whatever is joined to it, as in a flag.
   | silent      // It's left out, and doesn't end a word, as in "don't".
   | punctuation
   | space
 
 pub fn Words.new(text: Str) -> Words {
   var keys = List<Text>(), spans = List<Span>()
-  var in_word = false, touches_word = false, next_start: Size = 0
+  var in_word = false, touches_word = false, next_start: Size = 0, emoji_end: Size = 0
   for (at, c) in unicode.char_indices(text) {
     end = at + c.utf8_size()
     kind = kind_of(c)
-    if kind is :whole_word or (kind is :letter and not in_word) {
+    in_emoji = at < emoji_end
+    if not in_emoji and (kind is :whole_word | :symbol or (kind is :letter and not in_word)) {
       keys.push("")
       spans.push(Span { start: next_start, end })
       touches_word = true
+      if kind is :symbol { emoji_end = at + unicode.first_graphemes(text[at..], 1).size }
     }
 
-    if kind is :letter | :whole_word { keys[keys.size - 1].push_char(c.lower_ascii()) }
-    if kind is not :silent { in_word = kind is :letter }
+    if kind is :letter | :whole_word | :symbol { keys[keys.size - 1].push_char(c.lower_ascii()) }
+    if kind is not :silent { in_word = kind is :letter and not in_emoji }
     if kind is :space { touches_word = false }
     if touches_word { spans[spans.size - 1].end = end }
     if touches_word or kind is :space { next_start = end }
@@ -71,7 +74,7 @@ fn kind_of(c: Char) -> CharKind {
   match unicode.category(c).label[0] {
     'L' | 'M' | 'N' => if is_written_without_spaces(c) { :whole_word } else { :letter }
     'Z' => :space
-    else => if unicode.category(c) is :other_symbol { :whole_word } else { :punctuation }
+    else => if unicode.category(c) is :other_symbol { :symbol } else { :punctuation }
   }
 }
 
