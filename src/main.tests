@@ -297,13 +297,16 @@ test "whatever fails, a confirmed letter is kept, and a retry doesn't add it twi
   })
 }
 
-test "whatever fails, a reply happens whole or not at all, and a retry doesn't repeat it" {
+fn expect_whole_reply_or_none(try_reply: fn(Str) -> Text) {
   with_server(() => {
     _ = submit("ann", ferry)
     _ = submit("bo", "{ferry} {pension}")
     brief = collect("dana")
-    first_try = simulate(() => reply("dana", brief, "It stays."))
+    first_try = try_reply(brief)
     reconnect_all()
+
+    // The reply may still be on its way to disk. A later change waits for it, and a read doesn't.
+    _ = submit("cy", parks)
 
     receipt = `{"messages":2,"closed":1,"reviews":1}`
     messages: List<Text> = ["ann@example.org: It stays.", "bo@example.org: It stays."]
@@ -315,6 +318,19 @@ test "whatever fails, a reply happens whole or not at all, and a retry doesn't r
     expect reply("dana", brief, "It stays.") == receipt
     expect waiting_messages() == messages
   })
+}
+
+test "whatever fails, a reply happens whole or not at all, and a retry doesn't repeat it" {
+  expect_whole_reply_or_none(brief => simulate(() => reply("dana", brief, "It stays.")))
+}
+
+test "it does if the connection is reset while a slow disk is saving the reply" {
+  expect_whole_reply_or_none(
+    brief => simulate(
+      replay: "random_fault(step, 1), random_fault(step, 2), random_fault(step, 4), order(4154475648), dice(501748)",
+      () => reply("dana", brief, "It stays."),
+    )
+  )
 }
 
 test "whatever fails, a handout that a drafter was shown is kept, without the later letters" {
