@@ -2,8 +2,9 @@
 import ./briefs
 import ./desk { day, Desk }
 import ./handouts
+import ./letters { TaskId }
 import ./passages { Difference }
-import ./samples { pension }
+import ./samples { ferry, pension, visa }
 import ./state { Handout, Receipt }
 import ./words { Words }
 
@@ -98,4 +99,116 @@ test "the text is shortened for five writers, and not for six" {
   second = desk.collect("dana")
   expect second.representative == asking and second.added_words.values() == [0, 0, 0, 0, 0, 0]
   expect desk.reply(second) == Receipt { messages: 6, closed: 6, reviews: 0 }
+}
+
+// ## Any letters
+
+type Name = a | b | c | d | e | f
+type Position = Size where it <= 44
+type Length = Size where 1 <= it <= 8
+
+// What a writer does to their copy. There are only two questions, so writers often share one.
+type Change =
+  | ask_pension
+  | ask_visa(Position)
+  | cut(Position, Length)
+  | quote(Position, Length, Position)
+
+type Changes = List<Change> where it.size <= 3
+type Step = send(Name, Changes) | send_the_same(Name) | answer
+type Steps = List<Step> where it.size <= 12
+
+fn changed_copy(changes: [Change]) -> Text {
+  var parts = ferry.words().map(word => Text(word))
+  for change in changes {
+    match change {
+      :ask_pension => parts.push(pension)
+      :ask_visa(at) => parts.insert(min(at, parts.size), visa)
+      :cut(at, length) => parts.remove_range(min(at, parts.size), min(at + length, parts.size))
+      :quote(from, length, at) => {
+        quotation = parts[min(from, parts.size)..].first_items(length).join(" ")
+        parts.insert(min(at, parts.size), quotation)
+      }
+    }
+  }
+
+  parts.join(" ")
+}
+
+fn has_in_order(letter: [Text], wanted: [Text]) -> Bool {
+  var found: Size = 0
+  for word in letter {
+    if wanted.get(found) == word { found += 1 }
+  }
+
+  found == wanted.size
+}
+
+// The words of the text that aren't in a passage that any of the letters is marked as omitting.
+fn never_omitted(text: Words, letters: [Words]) -> List<Text> {
+  marks = letters.flat_map(letter => passages.differences(text, letter))
+  List
+    .filled_by(text.keys.size, i => i)
+    .filter(i => not marks.any(mark => mark.at <= text.offset(i) < mark.at + mark.omitted.size))
+    .map(i => text.keys[i])
+}
+
+// Checks a bundle's new handout and its reply. `sent` has the campaign's letters, as they arrived.
+fn check_and_answer(edit desk: Desk, handout: Handout, sent: [Text]) {
+  lent = handout.added_words.map((reference, _) => Text(reference))
+  task = desk.state.letter(lent[0]).task
+  whole = Words(desk.state.representative(task))
+  by_writer = sent.group_by(reference => desk.state.letter(reference).writer)
+  if by_writer.size > 5 {
+    expect handout.representative == whole.text
+    _ = desk.reply(handout)
+    return
+  }
+
+  first_letters = by_writer.map((_, references) => references[0])
+  letters = (lent + first_letters).map(reference => Words(desk.state.text(reference)))
+  shown = Words(handout.representative)
+  expect letters.all(letter => has_in_order(letter.keys, shown.keys))
+  expect shown.keys == never_omitted(whole, letters)
+
+  _ = desk.reply(handout)
+  for i, reference in lent {
+    // Shortening never lowers a count, so it can't take a review away.
+    expect handout.added_words[reference] >= passages.added_words(whole, letters[i])
+    if letters.any(other => letters[i].keys.count(word => not other.keys.has(word)) > 12) {
+      expect desk.state.letter(reference).stage is :in_review(_)
+    }
+  }
+}
+
+fn answer_next(edit desk: Desk, sent: Map<TaskId, List<Text>>) {
+  handout = desk.collect("dana")
+  letter = desk.state.letter(handout.added_words.key_at(0))
+  if letter.stage is :in_review(earlier) {
+    expect handout.representative == desk.state.reply(earlier).representative
+    _ = desk.reply(handout)
+  } else {
+    check_and_answer(edit desk, handout, sent[letter.task])
+  }
+}
+
+test "with few writers, words pass for the campaign's only if all of their letters have them" (
+  steps: Steps,
+  has_small_handouts: Bool,
+) {
+  var desk = Desk {}, sent = Map<TaskId, List<Text>>(), text: Text = "{ferry} {pension}"
+  if has_small_handouts { desk.office.handout_letters = 3 }
+  for i, step in steps {
+    if step is :send(_, changes) { text = changed_copy(changes) }
+    match step {
+      :send(writer, _) | :send_the_same(writer) => {
+        reference: Text = "{writer}.{i}"
+        task = desk.submit(reference, text, received: i % 4).task
+        sent.get_or_insert(task, []).push(reference)
+      }
+      :answer => if desk.state.tasks.size() > 0 { answer_next(edit desk, sent) }
+    }
+  }
+
+  while desk.state.tasks.size() > 0 { answer_next(edit desk, sent) }
 }

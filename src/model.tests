@@ -9,6 +9,7 @@ import ./state { Handout }
 
 const campaign_size = 60
 const panel_size = 15
+const few_writers = 5
 const threshold = 12
 const drafters: List<Text> = ["dana", "eli", "fay"]
 
@@ -57,8 +58,9 @@ fn Model.letters_in(self, task: Str) -> List<ModelLetter> {
 
 fn Model.due(self, task: Str) -> Int { @letters_in(task)[0].due }
 
-// The addition that more than half of the campaign's first writers had in their first letters.
-fn Model.common_addition(self, campaign: Int) -> Addition {
+// The addition that more than half of the campaign's first writers had in their first letters. If
+// it has few writers, all of those letters must have it, and so must all that are being lent.
+fn Model.common_addition(self, campaign: Int, lent: [ModelLetter]) -> Addition {
   var votes = Map<Text, Addition>()
   for letter in @letters {
     if letter.campaign == campaign and votes.size < panel_size and not votes.has(letter.writer) {
@@ -67,7 +69,10 @@ fn Model.common_addition(self, campaign: Int) -> Addition {
   }
 
   additions = votes.values()
-  additions.first_where(one => 2 * additions.count(other => other == one) > votes.size) else plain
+  common =
+    additions.first_where(one => 2 * additions.count(other => other == one) > votes.size) else plain
+  is_in_all = (additions + lent.map(letter => letter.addition)).all(each => each == common)
+  if votes.size > few_writers or is_in_all { common } else { plain }
 }
 
 fn ModelLetter.added_words(self, common: Addition) -> Int {
@@ -129,7 +134,7 @@ fn collect(edit desk: Desk, edit model: Model, drafter: Str) {
 
   lent = copy model.letters_in(task).first_items(desk.office.handout_letters)
   references = lent.map(letter => letter.reference)
-  common = lent[0].answered_with else model.common_addition(lent[0].campaign)
+  common = lent[0].answered_with else model.common_addition(lent[0].campaign, lent)
   expect handout.representative == text_of(lent[0].campaign, common)
   expect handout.added_words.keys() == references
   expect handout.added_words.values() == lent.map(letter => letter.added_words(common))
