@@ -3,20 +3,19 @@
 ## Open questions
 - **What is the office's threshold?** SPEC.md gives no number. It's 12 added words by default, which lets a signature and a short address through. A question shorter than that is marked, but is reviewed only if the drafter asks. `--threshold 0` reviews every addition.
 - **Is a passage still personal if many writers add it?** If more than half of a campaign's first 15 writers have it, it's part of the representative text, and the bundle's reply has to answer it. Otherwise it's an addition in each letter. So if organizers add a paragraph later, each such copy is reviewed.
-- **Should every addition be reviewed while a campaign has few writers?** It isn't. If two of the first three writers ask the same question, or one person asks it from two addresses, it passes for the campaign's and is closed with the bundle. If their questions are the same for half a sentence or more, only the rest is counted. The drafter sees those words in the representative text. Reviewing each letter that differs from any other, until there are 15 writers, would catch these, and cost reviews for up to 14 writers a campaign.
-- **Does a question need a review if nobody else has written yet?** Until a second writer joins a campaign, its representative text is the whole first letter, even if that writer also sends plain copies. A bundle that's collected then shows the question as part of that text, and its reply, which only that writer gets, closes the letter.
 - **Should a letter that goes to review get the bundle's reply too?** It does, since SPEC.md says that each writer gets a message. Its review then makes a second one. That's so even if the drafter flagged it for disagreeing with the campaign.
 - **How long does the office have to answer?** It's 30 calendar days by default. Weekends and holidays aren't considered.
 - **How long are letters kept?** For ever. Nothing erases a letter or a reply.
 
 ## Rules that must always hold
 1. A reply closes only the letters that were in the bundle when it was handed out.
-2. A letter with added text above the office's threshold always gets individual review, in a task of its own.
+2. A letter with added text above the office's threshold always gets individual review, in a task of its own, with its original due date.
 3. A bundle is due as early as its oldest letter, and the task that's due first is handed out first.
 4. A letter's due date never changes, even when it returns to the queue.
 5. A reply makes exactly one message for each writer whom it answers, however often it's sent. The message lists only their letters, and nobody else gets one.
 6. No two drafters hold the same task, and a task that a drafter abandons comes back.
 7. Nothing that the server has confirmed is lost, even if the power fails.
+8. While a campaign has five writers or fewer, every letter in a new handout of its bundle has all the words of that handout's representative text, in order.
 
 ## Other rules
 - A letter that's like no other is a bundle of one. Its whole text is the representative text, so the drafter's reply is its individual review, and closes it.
@@ -24,11 +23,13 @@
 - Added words are totaled over a letter, and omitted ones aren't subtracted. A moved passage counts as added, and so do one or two unchanged words between two changes.
 - A letter joins the closest campaign that it matches, or the older of two that are as close. It never moves to another, and campaigns never merge.
 - The search for a match samples each campaign's runs, so it can miss a marginal one. It can also miss a short campaign that still has one writer, if dozens of longer letters have quoted it since. The letter then begins its own bundle.
-- A campaign is remembered after its letters are closed, so a later copy reopens the same task and is marked against the same text.
-- Two letters are from the same writer only if `writer` is exactly the same. A writer has one say in a representative text, however many copies they send.
+- A campaign is remembered after its letters are closed, so a later copy reopens the same task, and its earlier writers keep their say in the text.
+- Two letters are from the same writer only if `writer` is exactly the same. A writer has one vote in a representative text, however many copies they send. Their first letter is the first that was submitted, whenever it was received.
+- Whether a handout's text is shortened goes by the campaign's writers since it began, when the handout is first collected. A first letter shortens it even if it's closed or in review, and a later letter only if it's in the handout. Shortening has no effect on which campaign a letter joins.
+- A shortened text has its remaining passages as they were written, with one space between them. It's empty if no word remains.
 - Until a campaign has 15 writers, a sentence that's mostly a writer's own, with at least three words of theirs, has no say in the representative text. So a phrase that two questions share by chance counts as added in both. A sentence of the campaign's is left out too, while half of its writers have buried it in their own words. A sentence ends at a full stop, a question or exclamation mark, or a blank line.
 - A phrase that a writer quotes from the campaign counts as added. If the same words come just before and just after an addition, the representative text has them once.
-- A handout keeps the threshold and the representative text that it was collected with. A new `--answer-days` applies only to new letters.
+- A handout keeps the threshold and the representative text that it was collected with, and its reviews are marked against that text. A new `--answer-days` applies only to new letters.
 - Of two tasks that are due on the same day, the one with the lower number goes first.
 - While a bundle is held, the letters that join it wait, and no other drafter gets them.
 - Dates are in UTC. `received` may be any day up to tomorrow, which allows for the office's time zone.

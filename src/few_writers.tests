@@ -1,10 +1,11 @@
 // While a campaign has five writers or fewer, its handouts have a shortened representative text.
+import clock { FakeClock }
 import ./briefs
 import ./desk { day, Desk }
 import ./handouts
 import ./letters { TaskId }
 import ./passages { Difference }
-import ./samples { ferry, pension, visa }
+import ./samples { ferry, numbered, pension, visa }
 import ./state { Handout, Receipt }
 import ./words { Words }
 
@@ -99,6 +100,56 @@ test "the text is shortened for five writers, and not for six" {
   second = desk.collect("dana")
   expect second.representative == asking and second.added_words.values() == [0, 0, 0, 0, 0, 0]
   expect desk.reply(second) == Receipt { messages: 6, closed: 6, reviews: 0 }
+}
+
+test "a writer's later letter shortens the text only if it's in the handout" {
+  var desk = desk_with([("a", asking), ("b", asking), ("a.2", plain)])
+  desk.office.handout_letters = 2
+  expect desk.collect("dana").representative == asking
+}
+
+// Each look at this clock takes a millisecond, and letter i lacks word 5 * i.
+test "whenever time runs out, the text is shortened by just the letters that went out"
+    with Clock = FakeClock { step: 1 } {
+  var desk = Desk {}, expected = numbered("c", 60)
+  _ = desk.submit("a", expected)
+  for i in 1..10 {
+    _ = desk.submit("a.{i}", expected.replace(" c{5 * i} ", " "), received: i)
+  }
+
+  (started, limit) = (Clock.monotonic(), 1ms * each(0..=40))
+  (_, handout) = handouts.collect(edit desk.state, "dana", desk.office, desk.now, "h1", limit)
+  expect Clock.monotonic() - started <= limit + 4ms
+
+  size = handout.added_words.size
+  for i in 1..size { expected = expected.replace(" c{5 * i} ", " ") }
+  expect handout.representative == expected
+  expect handout.added_words.values() == [size - 1] + List.filled(size - 1, size - 2)
+  if limit == 0ms { expect size == 1 }
+  if limit == 40ms { expect size == 10 }
+}
+
+test "the text is empty if no word is in every letter, and later copies still join the campaign" {
+  (start, middle, end) = (numbered("a", 10), numbered("m", 10), numbered("z", 10))
+  whole: Text = "{start} {middle} {end}"
+  var desk = desk_with([
+    ("a", whole),
+    ("a.2", "{middle} {end}"),
+    ("a.3", "{start} {end}"),
+    ("a.4", "{start} {middle}"),
+  ])
+  handout = desk.collect("dana")
+  expect handout.representative == "" and handout.added_words.values() == [30, 20, 20, 20]
+  expect differences(desk, handout, "a") == [Difference { at: 0, omitted: "", added: whole }]
+  expect desk.reply(handout) == Receipt { messages: 1, closed: 0, reviews: 4 }
+  expect desk.collect("dana").representative == ""
+  expect desk.submit("b", whole).task == TaskId(1)
+}
+
+test "a text that loses no word is shown just as it was written" {
+  text = each("???", "-- Please fix the bridge !\n")
+  var desk = desk_with([("a", text)])
+  expect desk.collect("dana").representative == text
 }
 
 // ## Any letters

@@ -1,7 +1,7 @@
 // Lends tasks to drafters. A handout records just what its drafter was shown.
 import ./letters { HandoutId, Letter, Reference, TaskId }
 import ./office { HandoutLetters, Office }
-import ./passages
+import ./passages { Shortened }
 import ./refusal { Refusal }
 import ./state { Handout, is_count_of, State }
 import ./words { Words }
@@ -9,6 +9,13 @@ import ./words { Words }
 // Other changes wait while a handout's letters are compared, so that has a limit. It's on time and
 // not on size, because a diff of very repetitive texts is some 30 times slower than a usual one.
 const usual_time_limit = 2s
+
+// Up to this many writers, most of a campaign's may be one household that asks the same question.
+// It's low because one writer who cuts a sentence then sends all of the others to review.
+const few_writers = 5
+
+// The text that a handout shows, and how many words each of its letters adds to that.
+data Comparison { representative: Text, added_words: Map<Reference, Int> = Map() }
 
 // Hands out the most urgent task that nobody holds. A drafter who already has one gets it again
 // with a new lease, so a client can safely retry.
@@ -82,14 +89,15 @@ pub fn collect(
   }
 
   task = most_urgent_free_task(state, now) else fail Refusal.no_work
-  representative = representative_of(state, task)
+  Comparison { representative, added_words } =
+    compare_letters(state, task, office.handout_letters, time_limit)
   handout = Handout {
     id: new_id,
     drafter,
     expires,
     representative,
     threshold: office.threshold,
-    added_words: compare_letters(state, task, representative, office.handout_letters, time_limit),
+    added_words,
   }
 
   state.handouts.put(task, handout)  // This ends any handout whose lease has run out.
@@ -152,41 +160,83 @@ fn representative_of(state: State, task: TaskId) -> Text {
   }
 }
 
-// Counts the added words in as many of the task's letters as fit in a handout, most urgent first.
+// Compares as many of the task's letters as fit in a handout, most urgent first.
 fn compare_letters(
   state: State,
   task: TaskId,
-  representative: Text,
   max_letters: HandoutLetters,
   time_limit: Duration,
-) -> Map<Reference, Int> {
-  claim state.are_open_in(task, result)
-  claim every reference, added in result {
-    state.texts.row(reference) is some(text) and is_count_of(representative, text, added)
-  }
+) -> Comparison {
+  claim state.are_open_in(task, result.added_words)
+  claim result.has_true_counts(state)
 
   // It has the task's most urgent letter, however few it has room or time for.
   claim every other: Reference {
     if state.letters.row(other) is some(letter) and letter.is_open_in(task) {
-      any reference, _ in result {
+      any reference, _ in result.added_words {
         state.letters.row(reference) is some(lent) and lent.due <= letter.due
       }
     }
   }
 
   deadline = Clock.monotonic() + time_limit
-  original = Words(representative)
-  var added_words = Map<Reference, Int>()
+  representative = representative_of(state, task)
   references = most_urgent_references(state, task, max_letters)
-  for i, reference in references {
-    invariant i == 0 or added_words.has(references[0])
-    invariant state.are_open_in(task, added_words)
 
-    added_words[reference] = passages.added_words(original, Words(state.text(reference)))
-    if Clock.monotonic() >= deadline { break }
+  // Until it's full, a panel has the first letter of every writer. A review has no campaign.
+  if state.campaigns.get(task) is some(campaign) and campaign.panel.size <= few_writers {
+    return compare_with_shortened(state, representative, campaign.panel, references, deadline)
   }
 
-  added_words
+  var comparison = Comparison { representative }
+  comparison.count(state, references, deadline)
+  comparison
+}
+
+// The text is shortened by the first letters, and by just those of `references` that are counted.
+//
+// One more letter can shorten it again, which spoils every count so far. So this takes letters in
+// rounds that double in size, and when time runs out it returns the last round that it finished.
+fn compare_with_shortened(
+  state: State,
+  representative: Text,
+  first_letters: [Reference],
+  references: [Reference],
+  deadline: MonotonicTime,
+) -> Comparison {
+  var shortened = Shortened(representative)
+  for reference in first_letters { shortened.drop_omitted(Words(state.text(reference))) }
+
+  var finished = Comparison { representative }, start: Size = 0
+  while start < references.size {
+    end = min(2 * start + 1, references.size)
+    for reference in references[start..end] {
+      if start > 0 and Clock.monotonic() >= deadline { return finished }
+      shortened.drop_omitted(Words(state.text(reference)))
+    }
+
+    text = shortened.text()
+    var round = if text == finished.representative {
+      finished
+    } else {
+      Comparison { representative: text }
+    }
+
+    round.count(state, references[round.added_words.size..end], deadline)
+    if round.added_words.size < end { break }
+    (finished, start) = (round, end)
+  }
+
+  finished
+}
+
+// Adds the counts of these letters until the deadline, and of the first one even after it.
+fn Comparison.count(edit self, state: State, references: [Reference], deadline: MonotonicTime) {
+  original = Words(@representative)
+  for reference in references {
+    @added_words[reference] = passages.added_words(original, Words(state.text(reference)))
+    if Clock.monotonic() >= deadline { break }
+  }
 }
 
 fn most_urgent_references(state: State, task: TaskId, limit: HandoutLetters) -> List<Reference> {
@@ -204,6 +254,12 @@ fn most_urgent_references(state: State, task: TaskId, limit: HandoutLetters) -> 
 }
 
 // ## Terms for the claims
+
+spec fn Comparison.has_true_counts(self, state: State) -> Bool {
+  every reference, added in @added_words {
+    state.texts.row(reference) is some(text) and is_count_of(@representative, text, added)
+  }
+}
 
 spec fn is_renewal(before: State, task: TaskId, handout: Handout) -> Bool {
   before.handouts.row(task) is some(earlier)

@@ -187,12 +187,12 @@ test "a drafter collects a bundle with its differing passages marked" {
   with_server(() => {
     _ = submit("ann", "{ferry} {pension}", "2020-03-02")
     _ = submit("bo", ferry.replace("winter", "January"), "2020-03-01")
-    _ = submit("cy", ferry, "2020-03-03")
+    for name in ["cy", "di", "ed", "flo"] { _ = submit(name, ferry, "2020-03-03") }
 
     brief = collect("dana")
-    [cover, bo, ann, cy] = brief.lines() else panic("a cover and three letters")
+    [cover, bo, ann, cy, _, _, _] = brief.lines() else panic("a cover and six letters")
     expect member(cover, "representative") == ferry
-    expect member(cover, "due") == "2020-03-31" and member(cover, "letters") == "3"
+    expect member(cover, "due") == "2020-03-31" and member(cover, "letters") == "6"
     expect member(bo, "differences") == `[{"at":86,"omitted":"winter","added":"January"}]`
     expect member(ann, "added_words") == "14" and member(ann, "differences").contains(pension)
     expect member(cy, "writer") == "cy@example.org" and member(cy, "differences") == "[]"
@@ -200,7 +200,24 @@ test "a drafter collects a bundle with its differing passages marked" {
 
     release = json.object().put("op", "release").put("handout", member(cover, "handout")).finish()
     expect send("dana", release) == `{"done":true}`
-    expect collect("eli").lines()[1..] == [bo, ann, cy]
+    expect collect("eli").lines()[1..] == brief.lines()[1..]
+  })
+}
+
+test "with few writers, the cover, the marks and a later review all have the shortened text" {
+  with_server(() => {
+    for name in ["ann", "bo"] { _ = submit(name, "{ferry} {pension}") }
+    _ = submit("cy", ferry)
+    bundle = collect("dana")
+    ann = bundle.lines()[1]
+    expect member(bundle, "representative") == ferry
+    expect member(ann, "added_words") == "14" and member(ann, "differences").contains(pension)
+    expect reply("dana", bundle, "It stays.") == `{"messages":3,"closed":1,"reviews":2}`
+
+    for name in ["di", "ed", "flo"] { _ = submit(name, "{ferry} {pension}", "2020-03-02") }
+    review = collect("eli")
+    expect member(review, "kind") == "review" and member(review, "representative") == ferry
+    expect member(review.lines()[1], "differences") == member(ann, "differences")
   })
 }
 

@@ -36,6 +36,26 @@ pub fn added_words(representative: Words, letter: Words) -> Int {
   edits(representative.keys, letter.keys).sum(each => each.added.size())
 }
 
+// A text, less each passage that `differences` would mark as omitted from any of some letters.
+pub type Shortened { whole: Words, is_kept: List<Bool> }
+
+pub fn Shortened.new(text: Str) -> Shortened {
+  whole = Words(text)
+  Shortened { is_kept: List.filled(whole.keys.size, true), whole }
+}
+
+// Each letter is compared with the whole text, so their order makes no difference.
+pub fn Shortened.drop_omitted(edit self, letter: Words) {
+  for each in edits(@whole.keys, letter.keys) {
+    for i in each.omitted.start..each.omitted.end { @is_kept[i] = false }
+  }
+}
+
+pub fn Shortened.text(self) -> Text {
+  // An excerpt would lose any loose punctuation at the ends, even if it had all of the words.
+  if @is_kept.has(false) { @whole.excerpt(@is_kept) } else { @whole.text }
+}
+
 fn edits(original: [Text], letter: [Text]) -> List<Edit> {
   claim added_in(result) >= new_words(original, letter)
   claim letter.size - original.size <= added_in(result) <= letter.size

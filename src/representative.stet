@@ -92,13 +92,7 @@ fn without_own_words(text: Words, common: Map<Run, Int>) -> Text {
     kept.extend(text.keys[start..end])
   }
 
-  var passages = List<Str>(), start: Size = 0
-  for stretch in is_kept.chunks_by(each => each) {
-    if stretch[0] { passages.push(text.passage(start, start + stretch.size)) }
-    start += stretch.size
-  }
-
-  passages.join(" ")
+  text.excerpt(is_kept)
 }
 
 // Returns the stretches of common runs, in order. A personal question often borrows a phrase from

@@ -57,6 +57,17 @@ pub fn Words.passage(self, start: Size, end: Size) -> Str {
   if start == end { "" } else { @text[@spans[start].start..@spans[end - 1].end] }
 }
 
+// The words that are kept, as they were written, with a space for each gap between them.
+pub fn Words.excerpt(self, is_kept: [Bool]) -> Text {
+  var passages = List<Str>(), start: Size = 0
+  for stretch in is_kept.chunks_by(each => each) {
+    if stretch[0] { passages.push(@passage(start, start + stretch.size)) }
+    start += stretch.size
+  }
+
+  passages.join(" ")
+}
+
 // Whether a full stop, a question mark, an exclamation mark or a blank line follows the word.
 pub fn Words.ends_sentence(self, index: Size) -> Bool {
   written = @text[@offset(index)..@offset(index + 1)]

@@ -73,3 +73,33 @@ test "each word's passage is that word" (text: Text) {
   words = Words(text)
   for i, key in words.keys { expect Words(words.passage(i, i + 1)).keys == [key] }
 }
+
+// Characters that join their neighbors, or are split from them, in unusual ways.
+const awkward: List<Text> = [
+  "a",
+  "b",
+  " ",
+  "\n",
+  "-",
+  "'",
+  "\u{301}",
+  "\u{200d}",
+  "\u{fe0f}",
+  "养",
+  "ก",
+  "\u{e33}",
+  "🇨",
+  "👩",
+  "🏽",
+]
+
+test "an excerpt has just the words that were kept" (
+  text: Text,
+  picks: List<u8>,
+  choices: List<Bool>,
+) {
+  words = Words(picks.map(pick => awkward[pick % awkward.size]).join("") + text)
+  is_kept = List.filled_by(words.keys.size, i => choices.get(i) else (i % 2 == 0))
+  positions = List.filled_by(words.keys.size, i => i).filter(i => is_kept[i])
+  expect Words(words.excerpt(is_kept)).keys == positions.map(i => words.keys[i])
+}
