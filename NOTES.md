@@ -1,11 +1,7 @@
 # Notes
 
 ## Open questions
-- **What is the office's threshold?** SPEC.md gives no number. It's 12 added words by default, which lets a signature and a short address through. A question shorter than that is marked, but is reviewed only if the drafter asks. `--threshold 0` reviews every addition.
-- **Is a passage still personal if many writers add it?** If more than half of a campaign's first 15 writers have it, it's part of the representative text, and the bundle's reply has to answer it. Otherwise it's an addition in each letter. So if organizers add a paragraph later, each such copy is reviewed.
-- **Should a letter that goes to review get the bundle's reply too?** It does, since SPEC.md says that each writer gets a message. Its review then makes a second one. That's so even if the drafter flagged it for disagreeing with the campaign.
-- **How long does the office have to answer?** It's 30 calendar days by default. Weekends and holidays aren't considered.
-- **How long are letters kept?** For ever. Nothing erases a letter or a reply.
+None.
 
 ## Rules that must always hold
 1. A reply closes only the letters that were in the bundle when it was handed out.
@@ -18,6 +14,11 @@
 8. While a campaign has five writers or fewer, every letter in a new handout of its bundle has all the words of that handout's representative text, in order.
 
 ## Other rules
+- The threshold is 12 words by default, which lets a signature and a short address through. An addition of that many or fewer is marked, and is reviewed only if the drafter flags it.
+- A paragraph that writers add after the representative text is settled counts as added in each letter, however many have it.
+- A letter that goes to review also gets the bundle's reply, even if the drafter flagged it. Its review makes a second message.
+- The office has 30 calendar days to answer, by default. Weekends and holidays aren't considered.
+- Letters and replies are kept for ever.
 - A letter that's like no other is a bundle of one. Its whole text is the representative text, so the drafter's reply is its individual review, and closes it.
 - Case, spacing and punctuation are ignored when words are compared, and accents aren't. Each emoji is a word, and so is each character of a script that has no spaces, such as Chinese, Japanese, Thai or Javanese.
 - Added words are totaled over a letter, and omitted ones aren't subtracted. A moved passage counts as added, and so do one or two unchanged words between two changes.
