@@ -204,11 +204,23 @@ fn compare_with_shortened(
   references: [Reference],
   deadline: MonotonicTime,
 ) -> Comparison {
+  claim result.has_true_counts(state)
+  claim every reference, _ in result.added_words { references.has(reference) }
+  claim references.is_empty() or result.added_words.has(references[0])
+
   var shortened = Shortened(representative)
   for reference in first_letters { shortened.drop_omitted(Words(state.text(reference))) }
 
   var finished = Comparison { representative }, start: Size = 0
   while start < references.size {
+    invariant finished.has_true_counts(state)
+    invariant every reference, _ in finished.added_words { references.has(reference) }
+    invariant if start == 0 {
+      finished.added_words.is_empty()
+    } else {
+      finished.added_words.has(references[0])
+    }
+
     end = min(2 * start + 1, references.size)
     for reference in references[start..end] {
       if start > 0 and Clock.monotonic() >= deadline { return finished }
@@ -232,6 +244,11 @@ fn compare_with_shortened(
 
 // Adds the counts of these letters until the deadline, and of the first one even after it.
 fn Comparison.count(edit self, state: State, references: [Reference], deadline: MonotonicTime) {
+  claim if (old self).has_true_counts(state) { @has_true_counts(state) }
+  claim every each, _ in @added_words { (old @added_words).has(each) or references.has(each) }
+  claim every each, _ in old @added_words { @added_words.has(each) }
+  claim references.is_empty() or @added_words.has(references[0])
+
   original = Words(@representative)
   for reference in references {
     @added_words[reference] = passages.added_words(original, Words(state.text(reference)))
