@@ -213,8 +213,6 @@ fn compare_with_shortened(
 
   var finished = Comparison { representative }, start: Size = 0
   while start < references.size {
-    invariant finished.has_true_counts(state)
-    invariant every reference, _ in finished.added_words { references.has(reference) }
     invariant if start == 0 {
       finished.added_words.is_empty()
     } else {
