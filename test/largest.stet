@@ -33,13 +33,15 @@ fn signed_in(socket: net.Conn, role: Str) -> Connection {
 }
 
 // Submits the texts from several clients at once, and checks that they all join one bundle.
-fn submit_all(port: net.Port, name: Str, texts: [Text]) {
+// Each has its own writer. If there are fewer `writers`, the last of them sends all of the rest.
+fn submit_all(port: net.Port, name: Str, texts: [Text], writers: Size? = none) {
+  last_writer = (writers else texts.size) - 1
   bundles = tasks.map_index(clients, client => {
     socket = net.connect("127.0.0.1", port)
     var connection = signed_in(socket, "mailroom"), seen = List<Int>()
     for i in client..texts.size by clients {
       request = json.object().put("op", "submit").put("reference", "{name}{i}")
-      line = request.put("writer", "{name}{i}").put("text", texts[i]).finish()
+      line = request.put("writer", "{name}{min(i, last_writer)}").put("text", texts[i]).finish()
       seen.push_unique(ask(edit connection, line).at("task").int())
     }
 
@@ -84,14 +86,23 @@ fn try_largest_bundle(port: net.Port) {
   check(answer_all(port) == expected, "each copy is answered, and each addition reviewed")
 }
 
+// Four writers share a question, and a fifth overfills the handout with plain copies.
+fn try_largest_shortened_bundle(port: net.Port) {
+  (campaign, question) = (numbered("few", 300), numbered("question", 30))
+  texts = List.filled_by(10_001, i => if i < 4 { "{campaign} {question}" } else { campaign })
+  submit_all(port, "few", texts, writers: 5)
+  totals = answer_all(port)
+  check(totals.closed == 10_001 and totals.reviews == 4, "a shared question is reviewed")
+}
+
 // The longest texts, with only two different words, which is the slowest kind to compare.
-fn try_slowest_letters(port: net.Port) {
+fn try_slowest_letters(port: net.Port, words: [Str; 2], writers: Size) {
   var rng = random.new(1)
   texts = List.filled_by(64, _ => {
-    List.filled_by(largest_text / 2, _ => if rng.below(2) == 0 { "a " } else { "b " }).join("")
+    List.filled_by(largest_text / 2, _ => words[rng.below(2)]).join("")
   })
 
-  submit_all(port, "long", texts)
+  submit_all(port, "long{writers}x", texts, writers)
   check(answer_all(port).closed == texts.size, "each long letter is closed")
 }
 
@@ -137,7 +148,9 @@ fn main() {
   if Exec.stream(server, :output)?.next() is none { panic("the server didn't start") }
 
   try_largest_bundle(port)
-  try_slowest_letters(port)
+  try_largest_shortened_bundle(port)
+  try_slowest_letters(port, ["a ", "b "], writers: 64)
+  try_slowest_letters(port, ["c ", "d "], writers: 5)
   try_outbox(port)
   try_largest_reply(port)
   check(exec.stop(server, :term, 20s) is :exited(0), "the server stops cleanly")
