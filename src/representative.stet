@@ -16,9 +16,18 @@ fn Stretch.words_in(self, text: Words) -> (Size, Size) {
   (max(@start + 1 - run_length, 0), min(@end, text.keys.size))
 }
 
-// Returns what more than half of the letters have in common, as the most typical one wrote it.
-// Returns none unless each of them is a close match for that.
+// `is_close` says whether each of the letters is a close match for the text.
+pub data Consensus { text: Text, is_close: List<Bool> }
+
+// Returns the letters' consensus, or none unless each of them is a close match for that.
 pub fn common_text(letters: [Text]) -> Text? {
+  Consensus { text, is_close } = try consensus(letters)
+  if is_close.has(false) { none } else { text }
+}
+
+// Finds what more than half of the letters have in common, however little that is, as the most
+// typical one wrote it. Returns none if there are no letters.
+pub fn consensus(letters: [Text]) -> Consensus? {
   texts = letters.map(letter => Words(letter))
   run_lists = texts.map(text => runs.in_order(text.keys))
   run_sets = run_lists.map(list => Set.of(list))
@@ -36,7 +45,7 @@ pub fn common_text(letters: [Text]) -> Text? {
   draft = without_own_words(texts[typical], common)
   text = without_own_words(Words(draft), common)
   text_runs = runs.of(Words(text).keys)
-  if run_sets.all(set => runs.closeness(set, text_runs) is not none) { text } else { none }
+  Consensus { text, is_close: run_sets.map(set => runs.closeness(set, text_runs) is not none) }
 }
 
 // The runs that more than half of the letters have, each with how many times they have it.

@@ -132,3 +132,10 @@ test "there's none if it wouldn't be a close match for every letter" {
   expect common_text([ferry, "{ferry} {numbered("a", 200)}"]) is none
   expect common_text([]) is none
 }
+
+test "letters have a consensus however little they have in common" {
+  expect consensus([ferry, parks, ferry])
+    == Consensus { text: ferry, is_close: [true, false, true] }
+  expect consensus([numbered("a", 9), numbered("b", 9)])
+    == Consensus { text: "", is_close: [false, false] }
+}
