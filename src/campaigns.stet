@@ -1,6 +1,7 @@
 // Decides which campaign a letter belongs to. A letter that's like no other begins its own, since
 // it may be the first of thousands.
 import ./letters { Body, Reference, TaskId, Writer }
+import ./refusal { Refusal }
 import ./representative { panel_size }
 import ./runs { Run }
 import ./state { Campaign, State }
@@ -72,16 +73,47 @@ fn join(edit state: State, id: TaskId, reference: Reference, writer: Writer, tex
   claim result or identical(state, old state)
 
   panel = state.campaigns.get(id)?.panel else panic("the id came from this table's index")
-
-  // With two votes, a writer could turn their own question into part of the campaign.
-  has_voted = panel.any(member => state.letter(member).writer == writer)
-  if has_voted or panel.size >= panel_size { return true }
+  if not has_place_for(state, panel, writer) { return true }
 
   var texts = panel.map(member => Text(state.text(member)))
   texts.push(text)
   common = representative.common_text(texts) else return false
   save(edit state, id, panel + [reference], common)
   true
+}
+
+// Begins a campaign for the letters that a split moves, and returns its id. `left` has the rest of
+// the handout's letters, and both lists are in the handout's order.
+pub fn divide(edit state: State, id: TaskId, moved: [Reference], left: [Reference]) -> TaskId {
+  campaign = state.campaigns.get(id) else fail Refusal.cannot_split  // A review has no campaign.
+  old_panel = filled(state, campaign.panel.filter(member => not moved.has(member)), left)
+  new_panel = filled(state, [], moved)
+  if old_panel.is_empty() or new_panel.is_empty() { fail Refusal.cannot_split }
+
+  new_id = state.new_task_id()
+  save(edit state, id, old_panel, text_of(state, old_panel))
+  save(edit state, new_id, new_panel, text_of(state, new_panel))
+  new_id
+}
+
+fn filled(state: State, take panel: List<Reference>, waiting: [Reference]) -> List<Reference> {
+  for reference in waiting {
+    if has_place_for(state, panel, state.letter(reference).writer) { panel.push(reference) }
+  }
+
+  panel
+}
+
+// With two votes, a writer could turn their own question into part of the campaign.
+fn has_place_for(state: State, panel: [Reference], writer: Writer) -> Bool {
+  panel.size < panel_size and not panel.any(member => state.letter(member).writer == writer)
+}
+
+// A lone letter is the text just as it was written, as it is when it begins a campaign.
+fn text_of(state: State, panel: [Reference]) -> Text {
+  texts = panel.map(member => Text(state.text(member)))
+  if texts is [only] { return only }
+  representative.consensus(texts)?.text else panic("a panel isn't empty")
 }
 
 fn save(edit state: State, id: TaskId, panel: List<Reference>, text: Str) {

@@ -5,7 +5,8 @@ import ./intake { Submission }
 import ./letters { Letter, Reference }
 import ./office { Office }
 import ./replies
-import ./state { Handout, Receipt, State }
+import ./splits { SplitRequest }
+import ./state { Handout, Receipt, SplitReceipt, State }
 
 pub data Desk {
   state: State = State.new(),
@@ -41,4 +42,12 @@ pub fn Desk.reply(
     text,
     review,
   })
+}
+
+pub fn Desk.split(edit self, handout: Handout, chosen: List<Reference>) -> SplitReceipt {
+  splits.split(edit @state, handout.drafter, SplitRequest { handout: handout.id, letters: chosen })
+}
+
+pub fn Desk.split_by(edit self, handout: Handout, phrase: Str) -> SplitReceipt {
+  splits.split(edit @state, handout.drafter, SplitRequest { handout: handout.id, phrase })
 }

@@ -6,6 +6,7 @@ pub table Refusal  | detail: Str {
   future_date      | "a letter can't have been received in the future"
   no_work          | "no task is waiting for a drafter"
   not_held         | "you don't hold that handout"
-  not_in_handout   | "a letter to review isn't in that handout"
+  not_in_handout   | "a letter that you named isn't in that handout"
   already_answered | "that handout already has a different reply"
+  cannot_split     | "a split must move letters from a bundle, and leave its campaign a panel"
 }

@@ -63,6 +63,9 @@ pub data Reply {
 pub data Message { letters: List<Reference> }
 pub type MessageKey = (HandoutId, Writer)
 
+// What a split did.
+pub data SplitReceipt is Json { task: TaskId, due: time.Date, letters: Int }
+
 // A campaign outlives its letters, so that later copies are compared with the same text.
 pub data Campaign {
   panel: List<Reference>,  // The letters that its representative text was made from.
@@ -123,19 +126,22 @@ pub State is saved_state.Stored {
       }
     }
 
-    only_answered_change = after.letters.all_changes(before.letters, (reference, was, _) => {
-      was is not some(letter) or is_answered(before, after, reference, letter)
+    only_lent_change = after.letters.all_changes(before.letters, (reference, was, _) => {
+      was is not some(letter)
+        or is_answered(before, after, reference, letter)
+        or is_split_off(before, after, reference, letter)
     })
 
     tx.guard_rule(
-      "a letter changes only when a handout that has it is answered",
-      only_answered_change,
+      "a letter changes only when a handout that has it is answered or split",
+      only_lent_change,
     )
 
     additions_are_reviewed = after.letters.all_changes(before.letters, (reference, was, now) => {
       was is not some(letter)
         or not before.needs_review(reference, letter)
         or now?.stage is some(:in_review(_))
+        or is_split_off(before, after, reference, letter)  // Its next handout counts it again.
     })
 
     tx.guard_rule("a letter that's above the threshold goes to review", additions_are_reviewed)
@@ -154,10 +160,11 @@ pub State is saved_state.Stored {
       proved require sends_only_answers(before, after) and keeps_replies(before, after)
     }
 
-    handouts_are_fixed = after.handouts.all_changes(before.handouts, (_, was, now) => {
+    handouts_are_fixed = after.handouts.all_changes(before.handouts, (task, was, now) => {
       match (was, now) {
         (some(first), some(second)) => if first.id == second.id {
           second == Handout { ..first, expires: second.expires }
+            or second == after.without_moved(task, first)
         } else {
           first.expires <= tx.now
         }
@@ -165,7 +172,10 @@ pub State is saved_state.Stored {
       }
     })
 
-    tx.guard_rule("a handout is only renewed, or replaced after its lease", handouts_are_fixed)
+    tx.guard_rule(
+      "a handout is only renewed, split, or replaced after its lease",
+      handouts_are_fixed,
+    )
   }
 }
 
@@ -174,6 +184,26 @@ fn is_answered(before: State, after: State, reference: Reference, letter: Letter
   before.handouts.read(letter.task, handout => {
     handout.added_words.has(reference) and after.outbox.has((handout.id, letter.writer))
   }) == true
+}
+
+// Whether the letter left its handout for a new bundle, and is otherwise as it was.
+fn is_split_off(before: State, after: State, reference: Reference, letter: Letter) -> Bool {
+  moved = after.letters.get(reference) else return false
+  letter.stage is :bundled
+    and moved == Letter { ..letter, task: moved.task }
+    and Int(moved.task) > before.task_count
+    and before.is_lent(letter.task, reference)
+    and not after.is_lent(letter.task, reference)
+}
+
+fn State.is_lent(self, task: TaskId, reference: Reference) -> Bool {
+  @handouts.read(task, handout => handout.added_words.has(reference)) == true
+}
+
+// The handout, with just those of its letters that are still in its task.
+fn State.without_moved(self, task: TaskId, handout: Handout) -> Handout {
+  left = handout.added_words.filter((reference, _) => @letters.get(reference)?.task == task)
+  Handout { ..handout, added_words: left }
 }
 
 fn State.needs_review(self, reference: Reference, letter: Letter) -> Bool {

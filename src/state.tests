@@ -4,6 +4,7 @@ import ./refusal { Refusal }
 import ./replies
 import ./samples { ferry, pension }
 import ./schedule
+import ./splits { SplitRequest }
 
 fn is_allowed(before: State, make_edit: fn(edit State) fails Refusal) -> Bool {
   var after = copy before, tx = saved_state.fake_tx("", Moment.epoch())
@@ -86,4 +87,28 @@ test "a handout can't gain a letter, or be taken over during its lease" {
   expect is_allowed(desk.state, state => state.handouts.put(TaskId(1), renewed))
   expect not is_allowed(desk.state, state => state.handouts.put(TaskId(1), larger))
   expect not is_allowed(desk.state, state => state.handouts.put(TaskId(1), taken))
+}
+
+// Whether the rules allow a split that moves Bo, followed by this edit. Cy wrote after the handout.
+fn is_allowed_with_split(make_edit: fn(edit State, Handout)) -> Bool {
+  var desk = two_letters()
+  handout = desk.collect("dana")
+  _ = desk.submit("cy", ferry, received: 9)
+  is_allowed(desk.state, state => {
+    _ = splits.split(edit state, "dana", SplitRequest { handout: handout.id, phrase: "pension" })
+    make_edit(edit state, handout)
+  })
+}
+
+test "a split can't close a letter, move a late one, leave one in its handout or change a count" {
+  expect is_allowed_with_split((_, _) => {})
+  expect not is_allowed_with_split((state, _) => close(edit state, "bo"))
+  expect not is_allowed_with_split((state, _) => {
+    _ = state.letters.update("cy", letter => { letter.task = TaskId(2) })
+  })
+
+  expect not is_allowed_with_split((state, handout) => state.handouts.put(TaskId(1), handout))
+  expect not is_allowed_with_split((state, _) => {
+    _ = state.handouts.update(TaskId(1), handout => { handout.added_words["ann"] = 1 })
+  })
 }

@@ -1,0 +1,53 @@
+// Moves some of a handout's letters into a campaign of their own.
+import json { Json }
+import ./campaigns
+import ./handouts
+import ./letters { HandoutId, Letter, Reference, TaskId }
+import ./phrases { Phrase }
+import ./refusal { Refusal }
+import ./schedule
+import ./state { Handout, SplitReceipt, State }
+
+pub data SplitRequest is Json {
+  handout: HandoutId,
+  letters: List<Reference>? = none,
+  phrase: Text? = none,
+} where (letters is none) != (phrase is none), "must have either letters or a phrase"
+
+pub fn split(edit state: State, drafter: Str, request: SplitRequest) -> SplitReceipt {
+  (task, handout) = handouts.held_by(state, drafter, request.handout)
+  chosen = chosen_letters(state, handout, request)
+  moved = handout.added_words.keys().filter(reference => chosen.has(reference))
+  left = handout.added_words.filter((reference, _) => not chosen.has(reference))
+  if moved.is_empty() { fail Refusal.cannot_split }
+
+  new_task = campaigns.divide(edit state, task, moved, left.keys())
+  move_letters(edit state, moved, new_task)
+  schedule.reschedule(edit state, task)
+  schedule.reschedule(edit state, new_task)
+  if left.is_empty() {
+    state.handouts.remove(task)
+  } else {
+    state.handouts.put(task, Handout { ..handout, added_words: left })
+  }
+
+  queued = state.tasks.get(new_task) else panic("the moved letters are open")
+  SplitReceipt { task: new_task, due: queued.due, letters: moved.size }
+}
+
+fn chosen_letters(state: State, handout: Handout, request: SplitRequest) -> Set<Reference> {
+  if request.phrase is some(text) {
+    phrase = Phrase(text)
+    return Set.of(handout.added_words.keys().filter(each => phrase.is_in(state.text(each))))
+  }
+
+  named = request.letters else panic("a request without a phrase has letters")
+  if not named.all(reference => handout.added_words.has(reference)) { fail Refusal.not_in_handout }
+  Set.of(named)
+}
+
+fn move_letters(edit state: State, moved: [Reference], task: TaskId) {
+  for reference in moved {
+    state.letters.put(reference, Letter { ..state.letter(reference), task })
+  }
+}

@@ -1,0 +1,140 @@
+import ./briefs
+import ./desk { day, Desk }
+import ./samples { pension }
+import ./state { Receipt }
+
+const keep =
+  "Please keep the Gull Island ferry running all winter. It is our only link to the mainland."
+
+const stop: Text = keep.replace("keep", "stop")
+const asking: Text = "{keep} {pension}"
+
+fn send(edit desk: Desk, references: Str, text: Str, received: Int = 4) {
+  for reference in references.words() { _ = desk.submit(reference, text, received) }
+}
+
+// Each task's number and how many letters it has, in the order of the queue.
+fn queue(desk: Desk) -> List<(Int, Int)> {
+  schedule.list(desk.state).tasks.map(each => (Int(each.task), Int(each.letters)))
+}
+
+fn panel(desk: Desk, task: Int) -> Text {
+  campaign = desk.state.campaigns.get(TaskId(task)) else panic("the task isn't a campaign's")
+  campaign.panel.map(reference => Text(reference)).join(" ")
+}
+
+test "copies that say the opposite get their own bundle and reply, and later copies follow" {
+  var desk = Desk {}
+  send(edit desk, "a b c d e f g h", keep)
+  send(edit desk, "i j k l m n", stop, received: 0)
+  whole = desk.collect("dana")
+  expect desk.split_by(whole, "STOP, the Gull")
+    == SplitReceipt { task: TaskId(2), due: day(30), letters: 6 }
+  expect queue(desk) == [(2, 6), (1, 8)] and schedule.list(desk.state).tasks[1].due == day(34)
+  expect desk.state.outbox.size() == 0
+  expect desk.state.letter("i").stage is :bundled and desk.state.letter("i").task == TaskId(2)
+
+  rest = desk.collect("dana")
+  expect rest == Handout { ..whole, added_words: rest.added_words }
+  expect rest.added_words.keys() == ["a", "b", "c", "d", "e", "f", "g", "h"]
+  expect briefs.cover(desk.state, TaskId(1), rest).due == day(34)
+
+  moved = desk.collect("eli")
+  expect moved.representative == stop and moved.added_words.values() == List.filled(6, 0)
+  expect desk.reply(rest, review: ["i"]) fails Refusal.not_in_handout
+  expect desk.reply(rest) == Receipt { messages: 8, closed: 8, reviews: 0 }
+  expect desk.reply(moved) == Receipt { messages: 6, closed: 6, reviews: 0 }
+  expect desk.submit("o", stop).task == TaskId(2) and desk.submit("p", keep).task == TaskId(1)
+}
+
+test "a paragraph that the organizers added needs no reviews, and an emptied handout ends" {
+  var desk = Desk {}
+  longer: Text = "{keep} We also ask you to hold a public hearing here before any decision is made."
+  send(edit desk, samples.numbered("early", 20), keep)
+  _ = desk.reply(desk.collect("dana"))
+  send(edit desk, samples.numbered("late", 200), longer)
+  whole = desk.collect("dana")
+  expect whole.added_words.values() == List.filled(200, 15)
+  expect desk.split_by(whole, "public hearing").letters == 200
+  expect queue(desk) == [(2, 200)]
+  expect desk.reply(whole) fails Refusal.not_held
+
+  moved = desk.collect("dana")
+  expect moved.representative == longer and moved.added_words.values() == List.filled(200, 0)
+  expect desk.reply(moved) == Receipt { messages: 200, closed: 200, reviews: 0 }
+}
+
+test "a handout keeps its text and counts, though its campaign's text is worked out afresh" {
+  var desk = Desk {}
+  send(edit desk, samples.numbered("s", 15), stop)
+  send(edit desk, "a b c d e f", keep)
+  expect desk.split_by(desk.collect("dana"), "stop").letters == 15
+  rest = desk.collect("dana")
+  expect rest.representative == stop and rest.added_words.values() == List.filled(6, 1)
+
+  handouts.release(edit desk.state, "dana", rest.id)
+  next = desk.collect("dana")
+  expect desk.state.handouts.get(TaskId(1)) == next
+  expect next.representative == keep and next.added_words.values() == List.filled(6, 0)
+}
+
+test "a handout can be split twice, and a late letter stays where it is" {
+  var desk = Desk {}
+  send(edit desk, "a b c d", keep)
+  send(edit desk, "e f", stop)
+  handout = desk.collect("dana")
+  send(edit desk, "g", stop)
+  expect desk.split(handout, ["e", "g"]) fails Refusal.not_in_handout
+  expect desk.split_by(handout, "stop").letters == 2
+  expect desk.split(handout, ["d"]) == SplitReceipt { task: TaskId(3), due: day(34), letters: 1 }
+  expect desk.reply(handout) == Receipt { messages: 3, closed: 3, reviews: 0 }
+  expect desk.split(handout, ["a"]) fails Refusal.not_held
+  expect queue(desk) == [(1, 1), (2, 2), (3, 1)]
+}
+
+test "a split that's refused gets the first reason that applies, and changes nothing" {
+  var desk = Desk {}
+  send(edit desk, "a", keep)
+  send(edit desk, "b", asking)
+  handout = desk.collect("dana")
+  expect desk.split(Handout { ..handout, drafter: "eli" }, [each("b", "z")]) fails Refusal.not_held
+  expect desk.split(handout, ["a", "b", "z"]) fails Refusal.not_in_handout
+  expect desk.split(handout, []) fails Refusal.cannot_split
+  expect desk.split_by(handout, each("stop", "?", "")) fails Refusal.cannot_split
+  expect desk.split(handout, ["a", "b"]) fails Refusal.cannot_split
+  expect panel(desk, 1) == "a b"
+  expect desk.reply(handout) == Receipt { messages: 2, closed: 1, reviews: 1 }
+
+  review = desk.collect("dana")
+  expect desk.split(review, ["a"]) fails Refusal.not_in_handout
+  expect desk.split(review, ["b"]) fails Refusal.cannot_split
+  expect queue(desk) == [(2, 1)]
+}
+
+test "each panel is filled in the handout's order, with one letter for each writer" {
+  var desk = Desk {}
+  send(edit desk, "a b c d e f g h i j k l", keep)
+  _ = desk.reply(desk.collect("dana"))
+  send(edit desk, "m n o", stop)
+  send(edit desk, "o.2 a.2", stop, received: 3)
+  send(edit desk, "b.2 z z.2", keep, received: 3)
+  send(edit desk, "m.2 p q", keep)
+  handout = desk.collect("dana")
+  send(edit desk, "late", keep, received: 0)
+  _ = desk.split(handout, ["n", "o", "m", "o.2", "a.2"])
+  expect panel(desk, 1) == "a b c d e f g h i j k l z m.2 p"
+  expect panel(desk, 2) == "a.2 o.2 m n"
+
+  send(edit desk, "a.3 r", stop)
+  expect panel(desk, 2) == "a.2 o.2 m n r"
+}
+
+test "a split doesn't renew a lease, and is accepted until another drafter collects the task" {
+  var desk = Desk {}
+  send(edit desk, "a b c", keep)
+  handout = desk.collect("dana")
+  desk.now += 2h
+  _ = desk.split(handout, ["c"])
+  expect desk.collect("eli").added_words.keys() == ["a", "b"]
+  expect desk.split(handout, ["b"]) fails Refusal.not_held
+}
