@@ -183,9 +183,13 @@ fn compare_letters(
   representative = representative_of(state, task)
   references = most_urgent_references(state, task, max_letters)
 
-  // Until it's full, a panel has the first letter of every writer. A review has no campaign.
+  // A campaign's writers and their first letters are those on its panel. A review has no campaign.
   if state.campaigns.get(task) is some(campaign) and campaign.panel.size <= few_writers {
-    return compare_with_shortened(state, representative, campaign.panel, references, deadline)
+    var first_texts = campaign.panel.map(reference => Text(state.text(reference)))
+
+    // A split can leave a few writers with a question that's in all of their letters.
+    if state.split_texts.get(task) is some(text) { first_texts.push(text) }
+    return compare_with_shortened(state, representative, first_texts, references, deadline)
   }
 
   var comparison = Comparison { representative }
@@ -193,14 +197,14 @@ fn compare_letters(
   comparison
 }
 
-// The text is shortened by the first letters, and by just those of `references` that are counted.
+// The text is shortened by `first_texts`, and by just those of `references` that are counted.
 //
 // One more letter can shorten it again, which spoils every count so far. So this takes letters in
 // rounds that double in size, and when time runs out it returns the last round that it finished.
 fn compare_with_shortened(
   state: State,
   representative: Text,
-  first_letters: [Reference],
+  first_texts: [Text],
   references: [Reference],
   deadline: MonotonicTime,
 ) -> Comparison {
@@ -209,7 +213,7 @@ fn compare_with_shortened(
   claim references.is_empty() or result.added_words.has(references[0])
 
   var shortened = Shortened(representative)
-  for reference in first_letters { shortened.drop_omitted(Words(state.text(reference))) }
+  for text in first_texts { shortened.drop_omitted(Words(text)) }
 
   var finished = Comparison { representative }, start: Size = 0
   while start < references.size {

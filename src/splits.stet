@@ -22,6 +22,9 @@ pub fn split(edit state: State, drafter: Str, request: SplitRequest) -> SplitRec
   if moved.is_empty() { fail Refusal.cannot_split }
 
   new_task = campaigns.divide(edit state, task, moved, left.keys())
+  state.split_texts.put(task, handout.representative)
+  state.split_texts.put(new_task, handout.representative)
+
   move_letters(edit state, moved, new_task)
   schedule.reschedule(edit state, task)
   schedule.reschedule(edit state, new_task)

@@ -1,6 +1,6 @@
 import ./briefs
 import ./desk { day, Desk }
-import ./samples { pension }
+import ./samples { numbered, pension }
 import ./state { Receipt }
 
 const keep =
@@ -50,9 +50,9 @@ test "copies that say the opposite get their own bundle and reply, and later cop
 test "a paragraph that the organizers added needs no reviews, and an emptied handout ends" {
   var desk = Desk {}
   longer: Text = "{keep} We also ask you to hold a public hearing here before any decision is made."
-  send(edit desk, samples.numbered("early", 20), keep)
+  send(edit desk, numbered("early", 20), keep)
   _ = desk.reply(desk.collect("dana"))
-  send(edit desk, samples.numbered("late", 200), longer)
+  send(edit desk, numbered("late", 200), longer)
   whole = desk.collect("dana")
   expect whole.added_words.values() == List.filled(200, 15)
   expect desk.split_by(whole, "public hearing").letters == 200
@@ -66,7 +66,7 @@ test "a paragraph that the organizers added needs no reviews, and an emptied han
 
 test "a handout keeps its text and counts, though its campaign's text is worked out afresh" {
   var desk = Desk {}
-  send(edit desk, samples.numbered("s", 15), stop)
+  send(edit desk, numbered("s", 15), stop)
   send(edit desk, "a b c d e f", keep)
   expect desk.split_by(desk.collect("dana"), "stop").letters == 15
   rest = desk.collect("dana")
@@ -137,4 +137,51 @@ test "a split doesn't renew a lease, and is accepted until another drafter colle
   _ = desk.split(handout, ["c"])
   expect desk.collect("eli").added_words.keys() == ["a", "b"]
   expect desk.split(handout, ["b"]) fails Refusal.not_held
+}
+
+// ## Few writers
+
+test "a question that two writers share is still reviewed when they're split off" {
+  var desk = Desk {}
+  send(edit desk, "a b c d e f", keep)
+  send(edit desk, "g h", asking)
+  expect desk.split(desk.collect("dana"), ["h", "g", "g"])
+    == SplitReceipt { task: TaskId(2), due: day(34), letters: 2 }
+  moved = desk.collect("eli")
+  expect moved.representative == keep and moved.added_words.values() == [14, 14]
+  expect desk.reply(moved) == Receipt { messages: 2, closed: 0, reviews: 2 }
+}
+
+test "it's still counted when everyone else is split off" {
+  var desk = Desk {}
+  send(edit desk, "a b c d e f", keep)
+  send(edit desk, "g h", asking)
+  whole = desk.collect("dana")
+  _ = desk.split(whole, ["a", "b", "c", "d", "e", "f"])
+  handouts.release(edit desk.state, "dana", whole.id)
+  rest = desk.collect("dana")
+  expect desk.state.handouts.get(TaskId(1)) == rest and rest.added_words.keys() == ["g", "h"]
+  expect rest.representative == keep and rest.added_words.values() == [14, 14]
+}
+
+test "the split handout's text shortens a new one until a sixth writer joins" {
+  var desk = Desk {}
+  send(edit desk, "a b c d e f", keep)
+  send(edit desk, "g", asking)
+  _ = desk.split(desk.collect("dana"), ["g"])
+  writers = each(1, 5, 6)
+  send(edit desk, numbered("later", writers - 1), asking)
+  moved = desk.collect("eli")
+  expect moved.added_words.values() == List.filled(writers, if writers <= 5 { 14 } else { 0 })
+}
+
+test "only a campaign's latest split shortens its text" {
+  var desk = Desk {}
+  send(edit desk, numbered("plain", 15), keep)
+  send(edit desk, "a b c d e f", asking)
+  _ = desk.split_by(desk.collect("dana"), "pension")
+  moved = desk.collect("eli")
+  _ = desk.split(moved, ["a", "b", "c"])
+  handouts.release(edit desk.state, "eli", moved.id)
+  for drafter in ["eli", "fay"] { expect desk.collect(drafter).representative == asking }
 }

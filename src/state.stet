@@ -86,6 +86,10 @@ pub type State {
   pub texts: store.Table<Reference, Body, store.OnDisk> = store.Table(),
   pub campaigns: store.Table<TaskId, Campaign, store.InMemory, CampaignIndexes> = store.Table(),
   pub representatives: store.Table<TaskId, Text, store.OnDisk> = store.Table(),
+
+  // For each campaign that has been in a split, the text of the handout in its latest one.
+  pub split_texts: store.Table<TaskId, Text, store.OnDisk> = store.Table(),
+
   pub tasks: store.Table<TaskId, Task, store.InMemory, TaskIndexes> = store.Table(),
   pub handouts: store.Table<TaskId, Handout, store.InMemory, HandoutIndexes> = store.Table(),
   pub replies: store.Table<HandoutId, Reply, store.OnDisk> = store.Table(),
