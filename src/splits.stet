@@ -1,12 +1,14 @@
 // Moves some of a handout's letters into a campaign of their own.
+import codec
 import json { Json }
+import sha256
 import ./campaigns
 import ./handouts
 import ./letters { HandoutId, Letter, Reference, TaskId }
 import ./phrases { Phrase }
 import ./refusal { Refusal }
 import ./schedule
-import ./state { Handout, SplitReceipt, State }
+import ./state { Handout, Split, SplitKey, SplitReceipt, State }
 
 pub data SplitRequest is Json {
   handout: HandoutId,
@@ -14,7 +16,21 @@ pub data SplitRequest is Json {
   phrase: Text? = none,
 } where (letters is none) != (phrase is none), "must have either letters or a phrase"
 
+// Two requests have the same key if one repeats the other. It has a digest because a list of
+// letters may be over half a megabyte. Keys are saved, so this mustn't change between releases.
+fn SplitRequest.key(self) -> SplitKey {
+  references = @letters.map(named => Set.of(named).keys().sorted())
+  words = @phrase.map(text => Phrase(text).key)
+  (@handout, codec.hex(sha256.sha256(json.encode((references, words)))))
+}
+
+// Sending the same split again changes nothing, so a client can safely retry.
 pub fn split(edit state: State, drafter: Str, request: SplitRequest) -> SplitReceipt {
+  key = request.key()
+  if state.splits.get(key) is some(earlier) and earlier.drafter == drafter {
+    return earlier.receipt
+  }
+
   (task, handout) = handouts.held_by(state, drafter, request.handout)
   chosen = chosen_letters(state, handout, request)
   moved = handout.added_words.keys().filter(reference => chosen.has(reference))
@@ -35,7 +51,9 @@ pub fn split(edit state: State, drafter: Str, request: SplitRequest) -> SplitRec
   }
 
   queued = state.tasks.get(new_task) else panic("the moved letters are open")
-  SplitReceipt { task: new_task, due: queued.due, letters: moved.size }
+  receipt = SplitReceipt { task: new_task, due: queued.due, letters: moved.size }
+  state.splits.insert(key, Split { drafter, receipt })
+  receipt
 }
 
 fn chosen_letters(state: State, handout: Handout, request: SplitRequest) -> Set<Reference> {

@@ -139,6 +139,38 @@ test "a split doesn't renew a lease, and is accepted until another drafter colle
   expect desk.split(handout, ["b"]) fails Refusal.not_held
 }
 
+test "a repeated split gets its first response and changes nothing, even after its handout ends" {
+  var desk = Desk {}
+  send(edit desk, "a b c d", keep)
+  send(edit desk, "e f", stop)
+  handout = desk.collect("dana")
+  (by_phrase, by_letters) = (desk.split_by(handout, "stop the"), desk.split(handout, ["c", "d"]))
+  send(edit desk, "older", stop, received: 0)
+  if each(false, true) { _ = desk.reply(handout) }
+
+  before = schedule.list(desk.state)
+  expect desk.split_by(handout, each("stop the", " STOP, the")) == by_phrase
+  expect desk.split(handout, ["d", "c", "d"]) == by_letters
+  expect desk.split(Handout { ..handout, drafter: "eli" }, ["c", "d"]) fails Refusal.not_held
+  expect schedule.list(desk.state) == before and desk.state.task_count == 3
+}
+
+test "a split isn't a repeat if it chooses in another way, or is of another handout" {
+  var desk = Desk {}
+  send(edit desk, "a b c", keep)
+  send(edit desk, "stop", stop)
+  handout = desk.collect("dana")
+  send(edit desk, "late late.2", stop)
+  _ = desk.split_by(handout, "stop")
+  _ = desk.split(handout, ["b", "c"])
+  expect desk.split(handout, [each("stop", "b")]) fails Refusal.not_in_handout
+  expect desk.split_by(handout, "stop the") fails Refusal.cannot_split
+
+  _ = desk.reply(handout)
+  expect desk.split_by(desk.collect("dana"), "stop")
+    == SplitReceipt { task: TaskId(4), due: day(34), letters: 2 }
+}
+
 // ## Few writers
 
 test "a question that two writers share is still reviewed when they're split off" {

@@ -66,6 +66,10 @@ pub type MessageKey = (HandoutId, Writer)
 // What a split did.
 pub data SplitReceipt is Json { task: TaskId, due: time.Date, letters: Int }
 
+// Its key is the handout that was split, and a digest of how its letters were chosen.
+pub data Split { drafter: Text, receipt: SplitReceipt }
+pub type SplitKey = (HandoutId, Text)
+
 // A campaign outlives its letters, so that later copies are compared with the same text.
 pub data Campaign {
   panel: List<Reference>,  // The letters that its representative text was made from.
@@ -94,6 +98,7 @@ pub type State {
   pub handouts: store.Table<TaskId, Handout, store.InMemory, HandoutIndexes> = store.Table(),
   pub replies: store.Table<HandoutId, Reply, store.OnDisk> = store.Table(),
   pub outbox: store.Table<MessageKey, Message> = store.Table(),
+  pub splits: store.Table<SplitKey, Split, store.OnDisk> = store.Table(),
   pub readonly task_count: Int = 0,
 }
 
