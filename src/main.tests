@@ -4,6 +4,7 @@ import tasks
 import time
 import server/scenarios { power_loss, start, write_bytes }
 import ./samples { ferry, parks, pension }
+import ./schedule
 
 with scenarios
 
@@ -78,6 +79,17 @@ fn reply(drafter: Str, brief: Str, text: Str) -> Text {
   send(drafter, request.put("text", text).finish())
 }
 
+// Splits the handout that `collect` returned. `choice` has the request's other member.
+fn split(drafter: Str, brief: Str, choice: Str) -> Text {
+  send(drafter, `{"op":"split","handout":"` + member(brief, "handout") + `",` + choice + "}")
+}
+
+// Each task's number and how many letters it has, in the order of the queue.
+fn queued() -> List<(Int, Int)> {
+  listing = json.decode<schedule.Listing>(send("mailroom", `{"op":"queue"}`))
+  listing.tasks.map(each => (Int(each.task), Int(each.letters)))
+}
+
 // The writer and the text of each message that's waiting.
 fn waiting_messages() -> List<Text> {
   lines = send("mailroom", `{"op":"outbox"}`)
@@ -129,6 +141,7 @@ test "a bad line closes the connection, and the lines after it aren't run" {
       `{"op":"status","reference":"a b"}`,
       `{"op":"status","reference":"a","extra":1}`,
       `{"op":"submit","reference":"a","writer":"a","text":" "}`,
+      `{"op":"split","handout":"1"}`,
       `{"op":"queue"}`.pad_end(2_100_000),
     )
     next = `{"op":"submit","reference":"ann","writer":"ann","text":"Hello."}`
@@ -162,6 +175,7 @@ test "each role may send only its own requests" {
       ("mailroom", `{"op":"collect"}`),
       ("mailroom", `{"op":"release","handout":"1"}`),
       ("mailroom", `{"op":"reply","handout":"1","text":"No."}`),
+      ("mailroom", `{"op":"split","handout":"1","letters":["b"]}`),
       ("dana", `{"op":"outbox"}`),
       ("dana", `{"op":"sent","handout":"1","writer":"ann"}`),
     ] {
@@ -410,5 +424,103 @@ test "the office's options set the due dates, the threshold, the lease and a han
     _ = collect("dana")
     scenarios.move_clock(2m)
     expect reply("eli", collect("eli"), "It stays.") == `{"messages":2,"closed":1,"reviews":1}`
+  })
+}
+
+// ## Splits
+
+const by_phrase = `"phrase":"stop"`
+
+// Dana collects two letters that say "keep", and Cy's and Di's, which say "stop".
+fn collect_mixed_bundle() -> Text {
+  for name in ["ann", "bo"] { _ = submit(name, ferry) }
+  for name in ["cy", "di"] {
+    _ = submit(name, ferry.replace("keep", "stop"), "2020-03-02")
+  }
+
+  collect("dana")
+}
+
+const split_receipt = `{"task":2,"due":"2020-04-01","letters":2}`
+
+test "a drafter splits by a phrase and by letters, and can repeat that after a restart" {
+  with_server(() => {
+    brief = collect_mixed_bundle()
+    _ = submit("ed", ferry.replace("keep", "stop"))
+    expect member(split("dana", brief, `"letters":["cy","ed"]`), "error") == "not_in_handout"
+    expect member(split("dana", brief, `"phrase":""`), "error") == "cannot_split"
+    expect member(split("dana", brief, `"letters":[]`), "error") == "cannot_split"
+    expect member(split("eli", brief, by_phrase), "error") == "not_held"
+    expect split("dana", brief, by_phrase) == split_receipt
+    expect member(status("cy"), "task") == "2" and member(status("cy"), "stage") == "bundled"
+    expect split("dana", brief, `"letters":["bo"]`) == `{"task":3,"due":"2020-03-31","letters":1}`
+    expect collect("dana").lines()[1..] == brief.lines()[1..2]
+    expect reply("dana", brief, "It stays.") == `{"messages":1,"closed":1,"reviews":0}`
+
+    power_loss()
+    start([])
+    reconnect_all()
+    expect split("dana", brief, by_phrase) == split_receipt
+    expect member(split("dana", brief, `"letters":["ann"]`), "error") == "not_held"
+    expect queued() == [(1, 1), (3, 1), (2, 2)]
+  })
+}
+
+test "a split has to have letters or a phrase, and not both" {
+  with_server(() => {
+    choice = each(`"letters":["cy"],"phrase":"stop"`, `"letters":[],"phrase":""`, `"phrase":null`)
+    expect member(split("dana", collect_mixed_bundle(), choice), "error") == "bad_request"
+    expect queued() == [(1, 4)]
+  })
+}
+
+test "whatever fails, a split happens whole or not at all, and a retry doesn't repeat it" {
+  with_server(() => {
+    brief = collect_mixed_bundle()
+    first_try = simulate(() => split("dana", brief, by_phrase))
+    reconnect_all()
+
+    // This is a change, so it waits for a split that's still on its way to disk.
+    lent = member(collect("dana"), "letters")
+    was_saved = lent == "2" and queued() == [(1, 2), (2, 2)]
+    was_dropped = lent == "4" and queued() == [(1, 4)]
+    expect was_saved or (was_dropped and first_try != split_receipt)
+
+    expect split("dana", brief, by_phrase) == split_receipt
+    expect queued() == [(1, 2), (2, 2)] and waiting_messages().is_empty()
+  })
+}
+
+test "when a split races with its repeat and a reply, each letter is either moved or answered" {
+  with_server(() => {
+    brief = collect_mixed_bundle()
+    for name in ["second", "third"] { _ = send(name, sign_in_line("drafter", "dana")) }
+    (first, second, receipt) = simulate(
+      only: [],
+      () => tasks.all(
+        () => split("dana", brief, by_phrase),
+        () => split("second", brief, by_phrase),
+        () => reply("third", brief, "It stays."),
+      ),
+    )
+
+    expect first == second
+    was_split = first == split_receipt and member(receipt, "closed") == "2" and queued() == [(2, 2)]
+    was_late = member(first, "error") == "not_held" and member(receipt, "closed") == "4"
+    expect was_split or (was_late and queued().is_empty())
+    expect "{waiting_messages().size}" == member(receipt, "closed")
+  })
+}
+
+test "when a late split races with another drafter's collect, no letter goes to both bundles" {
+  with_server(() => {
+    brief = collect_mixed_bundle()
+    scenarios.move_clock(2h)
+    (receipt, taken) = simulate(only: [], () => {
+      tasks.all(() => split("dana", brief, by_phrase), () => collect("eli"))
+    })
+
+    expect receipt == split_receipt or member(receipt, "error") == "not_held"
+    expect member(taken, "letters") == if receipt == split_receipt { "2" } else { "4" }
   })
 }

@@ -5,6 +5,7 @@ import ./intake { Submission }
 import ./letters { HandoutId, Letter, Reference, TaskId }
 import ./outbox { MessageId }
 import ./replies { Acknowledgment }
+import ./splits { SplitRequest }
 import ./staff { Role }
 
 // The first line on a connection.
@@ -19,6 +20,7 @@ pub type Request =
   | collect
   | release(ReleaseRequest)
   | reply(Acknowledgment)
+  | split(SplitRequest)
   | outbox(OutboxRequest)
   | sent(MessageId)
 
@@ -27,7 +29,7 @@ pub Request is Json { tag = :member("op") }
 pub table is_allowed(role: Role, request: Request) -> Bool {
   _         | :status(_) or :queue                 => true
   :mailroom | :submit(_) or :outbox(_) or :sent(_) => true
-  :drafter  | :collect or :release(_) or :reply(_) => true
+  :drafter  | :collect or :release(_) or :reply(_) or :split(_) => true
   _         | _                                    => false
 }
 

@@ -16,6 +16,7 @@ import ./protocol { Done, Failure, OutboxPage, Request, Sent, SignIn, Welcome }
 import ./refusal { Refusal }
 import ./replies
 import ./schedule
+import ./splits
 import ./staff { Caller, Staff }
 import ./state { database, Handout }
 import ./words { Words }
@@ -102,6 +103,13 @@ fn respond(edit connection: Connection, caller: Caller, request: Request, office
     :reply(acknowledgment) => {
       receipt = database.change(rules.no_caller(), (state, _) => {
         replies.acknowledge(edit state, caller.name, acknowledgment)
+      })
+
+      send(edit connection, receipt)
+    }
+    :split(asked) => {
+      receipt = database.change(rules.no_caller(), (state, _) => {
+        splits.split(edit state, caller.name, asked)
       })
 
       send(edit connection, receipt)

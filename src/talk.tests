@@ -13,6 +13,8 @@ test "every request that's within the limits on its parts fits in a line" {
   request: Request = each(
     Request.submit(Submission { reference, writer, text, received: time.date(Moment.epoch()) }),
     Request.reply(Acknowledgment { handout, text, review: List.filled(letters, reference) }),
+    Request.split(splits.SplitRequest { handout, letters: List.filled(letters, reference) }),
+    Request.split(splits.SplitRequest { handout, phrase: text }),
     Request.outbox(protocol.OutboxRequest { after: MessageId { handout, writer } }),
   )
   expect to_line(request).size <= max_line_size
