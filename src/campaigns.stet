@@ -77,7 +77,7 @@ fn join(edit state: State, id: TaskId, reference: Reference, writer: Writer, tex
 
   var texts = panel.map(member => Text(state.text(member)))
   texts.push(text)
-  common = representative.common_text(texts) else return false
+  common = representative.refined_text(state.representative(id), texts) else return false
   save(edit state, id, panel + [reference], common)
   true
 }

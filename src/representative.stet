@@ -19,10 +19,20 @@ fn Stretch.words_in(self, text: Words) -> (Size, Size) {
 // `is_close` says whether each of the letters is a close match for the text.
 pub data Consensus { text: Text, is_close: List<Bool> }
 
-// Returns the letters' consensus, or none unless each of them is a close match for that.
-pub fn common_text(letters: [Text]) -> Text? {
+// Returns the letters' consensus, or none if any that's a close match for the `current` text isn't
+// one for that. Only a split can leave a letter on a panel whose text it doesn't match, and such a
+// letter mustn't keep later copies out.
+pub fn refined_text(current: Str, letters: [Text]) -> Text? {
   Consensus { text, is_close } = try consensus(letters)
-  if is_close.has(false) { none } else { text }
+  for i, letter in letters {
+    if not is_close[i] and is_close_match(letter, current) { return none }
+  }
+
+  text
+}
+
+fn is_close_match(a: Str, b: Str) -> Bool {
+  runs.closeness(runs.of(Words(a).keys), runs.of(Words(b).keys)) is not none
 }
 
 // Finds what more than half of the letters have in common, however little that is, as the most

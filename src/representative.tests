@@ -1,6 +1,12 @@
 import ./passages
 import ./samples { ferry, numbered, parks, pension, visa }
 
+// The letters' consensus, or none unless each of them is a close match for that.
+fn common_text(letters: [Text]) -> Text? {
+  Consensus { text, is_close } = try consensus(letters)
+  if is_close.has(false) { none } else { text }
+}
+
 test "a personal addition is left out, even if it came first" {
   expect common_text(["{ferry} {pension}", ferry]) == ferry
   expect common_text(["{pension} {ferry}", "{ferry} {visa}"]) == ferry
@@ -138,4 +144,9 @@ test "letters have a consensus however little they have in common" {
     == Consensus { text: ferry, is_close: [true, false, true] }
   expect consensus([numbered("a", 9), numbered("b", 9)])
     == Consensus { text: "", is_close: [false, false] }
+}
+
+test "a text is refined only if each letter that matched it still does" {
+  expect refined_text(ferry, [ferry, parks, ferry]) == ferry
+  expect refined_text("{ferry} {parks}", [ferry, parks, ferry]) is none
 }

@@ -217,3 +217,29 @@ test "only a campaign's latest split shortens its text" {
   handouts.release(edit desk.state, "eli", moved.id)
   for drafter in ["eli", "fay"] { expect desk.collect(drafter).representative == asking }
 }
+
+// ## Later letters
+
+test "a copy joins its campaign, though a split put a letter that doesn't match on the panel" {
+  var desk = Desk {}
+  longer: Text = "{numbered("c", 40)} {numbered("p", 60)}"
+  send(edit desk, numbered("plain", 15), numbered("c", 40))
+  send(edit desk, "a b", longer)
+  send(edit desk, "brief", numbered("c", 20))
+  _ = desk.split(desk.collect("dana"), ["a", "b", "brief"])
+  expect desk.state.representative(TaskId(2)) == longer
+  expect desk.submit("c", longer).task == TaskId(2)
+  expect panel(desk, 2) == "a b brief c"
+}
+
+test "letters that have nothing in common can be split off together, and count in full" {
+  var desk = Desk {}
+  (start, end) = (numbered("a", 20), numbered("z", 20))
+  send(edit desk, numbered("plain", 15), "{start} {end}")
+  send(edit desk, "a", start)
+  send(edit desk, "b", end)
+  _ = desk.split(desk.collect("dana"), ["a", "b"])
+  moved = desk.collect("eli")
+  expect moved.representative == "" and moved.added_words.values() == [20, 20]
+  expect desk.submit("c", start).task == TaskId(1)
+}
