@@ -7,7 +7,8 @@ import ./runs { Run }
 import ./state { Campaign, State }
 import ./words { Words }
 
-// These bound the search. If they hide a match, that only makes one more bundle.
+// These bound the search. If they hide a match, the letter joins the next closest or begins a
+// bundle.
 const max_campaigns_per_run = 32
 const max_candidates = 8
 
@@ -63,7 +64,15 @@ fn candidates(state: State, letter_runs: Set<Run>) -> List<TaskId> {
     (-count, sketch_size, id)
   })
 
-  ranked.sorted().first_items(max_candidates).map(((_, _, id)) => id)
+  // Campaigns that were split from one may differ by a word, which their sketches seldom show.
+  var found = List<TaskId>()
+  for place, (_, sketch_size, id) in ranked.sorted() {
+    if place < max_candidates or (2 * hits[id] > sketch_size and state.split_texts.has(id)) {
+      found.push(id)
+    }
+  }
+
+  found
 }
 
 // Returns false if the letter and the campaign's panel have too little in common.

@@ -243,3 +243,16 @@ test "letters that have nothing in common can be split off together, and count i
   expect moved.representative == "" and moved.added_words.values() == [20, 20]
   expect desk.submit("c", start).task == TaskId(1)
 }
+
+// The texts are long and differ in one word, so most of their sketches are the same.
+test "a copy joins the closest of the many campaigns that were split from one" {
+  var desk = Desk {}
+  texts = List.filled_by(32, i => "{numbered("a", 100)} town{i} {numbered("z", 100)}")
+  send(edit desk, numbered("plain", 15), texts[0])
+  for i in 1..texts.size { send(edit desk, "first{i}", texts[i]) }
+  handout = desk.collect("dana")
+  for i in 1..texts.size { _ = desk.split(handout, ["first{i}"]) }
+  for i, text in texts {
+    expect desk.submit("later{i}", "{text} Ann Lee").task == TaskId(i + 1)
+  }
+}
