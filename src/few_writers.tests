@@ -263,3 +263,36 @@ test "with few writers, words pass for the campaign's only if all of their lette
 
   while desk.state.tasks.size() > 0 { answer_next(edit desk, sent) }
 }
+
+// Several writers send the same letter, and a split either moves them all or leaves them.
+data Group { writers: Length, changes: Changes, is_moved: Bool }
+type Groups = List<Group> where 2 <= it.size <= 4
+
+test "after a split, a few writers' text has only words that the split handout's had" (
+  groups: Groups,
+) {
+  var desk = Desk {}, chosen = List<Text>()
+  for i, group in groups {
+    for reference in numbered("g{i}w", group.writers).words() {
+      _ = desk.submit(reference, changed_copy(group.changes))
+      if group.is_moved { chosen.push(reference) }
+    }
+  }
+
+  whole = desk.collect("dana")
+  moved = whole.added_words.keys().filter(reference => chosen.has(reference))
+  if moved.is_empty() or moved.size == whole.added_words.size { return }
+  new_task = desk.split(whole, moved).task
+  handouts.release(edit desk.state, "dana", whole.id)
+
+  for i in 0..desk.state.tasks.size() { _ = desk.collect("drafter{i}") }
+  for task in [TaskId(1), new_task] {
+    handout = desk.state.handouts.get(task) else panic("every task is held")
+    if handout.added_words.size > 5 { continue }
+    shown = Words(handout.representative).keys
+    expect has_in_order(Words(whole.representative).keys, shown)
+    for reference, _ in handout.added_words {
+      expect has_in_order(Words(desk.state.text(reference)).keys, shown)
+    }
+  }
+}

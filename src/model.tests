@@ -3,8 +3,10 @@
 import sim
 import ./desk { day, Desk }
 import ./handouts
+import ./letters { Reference }
 import ./refusal { Refusal }
 import ./schedule
+import ./splits { SplitRequest }
 import ./state { Handout }
 
 const campaign_size = 60
@@ -19,7 +21,8 @@ data Addition { name: Text, size: Size, at: Size }
 
 const plain = Addition { name: "plain", size: 0, at: 0 }
 
-// A bundle is named by its campaign's number, and a review by its letter's reference.
+// A bundle is named by its campaign's number, with a suffix if a split began it, and a review by
+// its letter's reference.
 data ModelLetter {
   reference: Text,
   writer: Text,
@@ -39,8 +42,12 @@ data Loan {
   expires: Moment,
 }
 
+// `split_with` is the addition in the text of the handout in its latest split.
+data ModelCampaign { number: Int, panel: List<ModelLetter> = [], split_with: Addition? = none }
+
 data Model {
   campaigns: Int = 1,
+  bundles: Map<Text, ModelCampaign> = Map(),  // By name, with the oldest first.
   letters: List<ModelLetter> = [],
   loans: List<Loan> = [],
   messages: List<(Text, Text)> = [],
@@ -58,21 +65,44 @@ fn Model.letters_in(self, task: Str) -> List<ModelLetter> {
 
 fn Model.due(self, task: Str) -> Int { @letters_in(task)[0].due }
 
-// The addition that more than half of the campaign's first writers had in their first letters. If
-// it has few writers, all of those letters must have it, and so must all that are being lent.
-fn Model.common_addition(self, campaign: Int, lent: [ModelLetter]) -> Addition {
-  var votes = Map<Text, Addition>()
-  for letter in @letters {
-    if letter.campaign == campaign and votes.size < panel_size and not votes.has(letter.writer) {
-      votes[letter.writer] = letter.addition
+fn ModelCampaign.fill_panel(edit self, letters: [ModelLetter]) {
+  for letter in letters {
+    if @panel.size < panel_size and @panel.all(member => member.writer != letter.writer) {
+      @panel.push(letter)
     }
   }
+}
 
-  additions = votes.values()
-  common =
-    additions.first_where(one => 2 * additions.count(other => other == one) > votes.size) else plain
-  is_in_all = (additions + lent.map(letter => letter.addition)).all(each => each == common)
-  if votes.size > few_writers or is_in_all { common } else { plain }
+// The addition that more than half of the panel's letters have.
+fn ModelCampaign.addition(self) -> Addition {
+  additions = @panel.map(letter => letter.addition)
+  additions.first_where(one => 2 * additions.count(other => other == one) > @panel.size) else plain
+}
+
+// With few writers, a handout's text has that addition only if it's in all of those letters, in all
+// that are being lent, and in the text of the handout that was last split.
+fn ModelCampaign.common_addition(self, lent: [ModelLetter]) -> Addition {
+  common = @addition()
+  is_in_all = (@panel + lent).all(letter => letter.addition == common)
+    and (@split_with is none or @split_with == common)
+  if @panel.size > few_writers or is_in_all { common } else { plain }
+}
+
+// The name of the bundle that a letter joins.
+fn Model.closest_bundle(self, campaign: Int, addition: Addition) -> Text {
+  names = @bundles.keys().filter(name => @bundles[name].number == campaign)
+  if names.size <= 1 { return "{campaign}" }
+
+  own = triples(text_of(campaign, addition))
+  names.sorted_by(name => {
+    theirs = triples(text_of(campaign, @bundles[name].addition()))
+    -1_000 * own.intersection(theirs).size / own.union(theirs).size
+  })[0]
+}
+
+fn triples(text: Str) -> Set<Text> {
+  padded = "< < {text} > >".words().map(word => Text(word))
+  Set.of(List.filled_by(padded.size - 2, i => padded[i..i + 3].join(" ")))
 }
 
 fn ModelLetter.added_words(self, common: Addition) -> Int {
@@ -95,14 +125,10 @@ fn submit(
 ) {
   reference: Text = "{writer}.{model.letters.size}"
   _ = desk.submit(reference, text_of(campaign, addition), received)
-  model.letters.push(ModelLetter {
-    reference,
-    writer,
-    due: received + 30,
-    campaign,
-    addition,
-    task: "{campaign}",
-  })
+  task = model.closest_bundle(campaign, addition)
+  letter = ModelLetter { reference, writer, due: received + 30, campaign, addition, task }
+  model.bundles.get_or_insert(task, ModelCampaign { number: campaign }).fill_panel([letter])
+  model.letters.push(letter)
 }
 
 // Tasks go out in this order. The model lets the queue choose their numbers.
@@ -134,7 +160,7 @@ fn collect(edit desk: Desk, edit model: Model, drafter: Str) {
 
   lent = copy model.letters_in(task).first_items(desk.office.handout_letters)
   references = lent.map(letter => letter.reference)
-  common = lent[0].answered_with else model.common_addition(lent[0].campaign, lent)
+  common = lent[0].answered_with else model.bundles[task].common_addition(lent)
   expect handout.representative == text_of(lent[0].campaign, common)
   expect handout.added_words.keys() == references
   expect handout.added_words.values() == lent.map(letter => letter.added_words(common))
@@ -155,6 +181,46 @@ fn reply(edit desk: Desk, edit model: Model, loan: Loan) {
       none
     }
   }
+}
+
+// Chooses the letters that have the same addition as one of them, by a phrase, or else any by name.
+fn split(edit desk: Desk, edit model: Model, index: Size) {
+  loan = copy model.loans[index]
+  lent = model.letters_in(loan.task).filter(letter => loan.references.has(letter.reference))
+  wanted: Addition? = if Sim.below(2) == 0 { lent[Sim.below(lent.size)].addition } else { none }
+  moved = lent.filter(letter => {
+    if wanted is none { Sim.below(2) == 0 } else { letter.addition == wanted and wanted != plain }
+  })
+
+  left = lent.filter(letter => not moved.has(letter))
+  references = moved.map(letter => Reference(letter.reference))
+  request = match wanted {
+    some(addition) => SplitRequest { handout: loan.handout.id, phrase: "{addition.name}x1" }
+    none => SplitRequest { handout: loan.handout.id, letters: references.reversed() }
+  }
+
+  var begun = ModelCampaign { number: lent[0].campaign, split_with: loan.common }, kept = copy begun
+  begun.fill_panel(moved)
+  if model.bundles.get(loan.task) is some(whole) {
+    kept.fill_panel(whole.panel.filter(member => not references.has(member.reference)) + left)
+  }
+
+  if begun.panel.is_empty() or kept.panel.is_empty() {
+    expect splits.split(edit desk.state, loan.handout.drafter, request) fails Refusal.cannot_split
+    return
+  }
+
+  receipt = splits.split(edit desk.state, loan.handout.drafter, request)
+  expect receipt.letters == moved.size and receipt.due == day(moved[0].due)
+  name: Text = "{loan.task}/{model.bundles.size}"
+  model.bundles[loan.task] = kept
+  model.bundles[name] = begun
+  for edit letter in model.letters {
+    if references.has(letter.reference) { letter.task = name }
+  }
+
+  model.loans[index].references = left.map(letter => letter.reference)
+  model.loans.retain(each => not each.references.is_empty())
 }
 
 // Writers may share this one, so it comes and goes from the campaign's representative text.
@@ -211,7 +277,7 @@ fn expect_agreement(desk: Desk, model: Model) {
 }
 
 // Each campaign opens with these letters, from different writers, and random requests follow.
-fn expect_agreement_after(campaigns: Int, opening: [Addition]) {
+fn expect_agreement_after(campaigns: Int, opening: [Addition], has_splits: Bool = false) {
   var desk = Desk {}, model = Model { campaigns }
   desk.office.handout_letters = if Sim.below(2) == 0 { 3 } else { 100 }
   for campaign in 0..campaigns {
@@ -221,7 +287,12 @@ fn expect_agreement_after(campaigns: Int, opening: [Addition]) {
   }
 
   for _ in 0..60 {
-    take_step(edit desk, edit model)
+    if has_splits and not model.loans.is_empty() and Sim.below(4) == 0 {
+      split(edit desk, edit model, Sim.below(model.loans.size))
+    } else {
+      take_step(edit desk, edit model)
+    }
+
     expect_agreement(desk, model)
   }
 }
@@ -237,6 +308,14 @@ test "it agrees from a campaign's first letter, while the representative text is
 test "it agrees when the panel's last writer breaks a tie, and later ones have no say" {
   tied = List.filled_by(panel_size - 1, i => if i % 2 == 0 { plain } else { shared_addition(0) })
   simulate(() => expect_agreement_after(1, tied))
+}
+
+test "it agrees when drafters split their handouts, whether the panel is small or full" {
+  simulate(() => {
+    writers = [3, 8, 20][Sim.below(3)]
+    opening = List.filled_by(writers, _ => [plain, shared_addition(0)][Sim.below(2)])
+    expect_agreement_after(1, opening, has_splits: true)
+  })
 }
 
 type Pause = nothing | collect | answer
