@@ -51,6 +51,16 @@ fn submit_all(port: net.Port, name: Str, texts: [Text], writers: Size? = none) {
   check(bundles.all(seen => seen.size == 1 and seen == bundles[0]), "{name} makes one bundle")
 }
 
+// Returns the handout's name and its letters' references.
+fn collect(edit connection: Connection) -> (Text, List<Text>) {
+  cover = ask(edit connection, `{"op":"collect"}`)
+  references = List.filled_by(cover.at("letters").int(), _ => {
+    Text(receive(edit connection).at("reference").text())
+  })
+
+  (cover.at("handout").text(), references)
+}
+
 data Totals { messages: Int = 0, closed: Int = 0, reviews: Int = 0 }
 
 // Answers every task with the longest reply, and adds up the receipts.
@@ -106,18 +116,41 @@ fn try_slowest_letters(port: net.Port, words: [Str; 2], writers: Size) {
   check(answer_all(port).closed == texts.size, "each long letter is closed")
 }
 
+// A full handout has an added paragraph, and is moved by a phrase at the end of that. Then all but
+// six of its letters are moved again, by the longest references.
+fn try_largest_splits(port: net.Port) {
+  (campaign, paragraph) = (numbered("split", 300), numbered("added", 30))
+  submit_all(port, "settled", List.filled(20, campaign))
+  _ = answer_all(port)
+  submit_all(port, "s".repeat(60), List.filled(10_000, Text("{campaign} {paragraph}")))
+
+  socket = net.connect("127.0.0.1", port)
+  var connection = signed_in(socket, "drafter")
+  for is_by_phrase in [true, false] {
+    (handout, references) = collect(edit connection)
+    request = json.object().put("op", "split").put("handout", handout)
+    (line, moved) = if is_by_phrase {
+      (request.put("phrase", "added28 added29").finish(), references.size)
+    } else {
+      (request.put("letters", copy references[6..]).finish(), references.size - 6)
+    }
+
+    started = Clock.monotonic()
+    check(ask(edit connection, line).at("letters").as_int() == moved, "each chosen letter is moved")
+    check(Clock.monotonic() - started < 3s, "a split takes no more than about two seconds")
+  }
+
+  check(answer_all(port).closed == 10_000, "each moved letter is answered")
+}
+
 // The longest reply, which flags every letter of a full handout by the longest reference.
 fn try_largest_reply(port: net.Port) {
   name = "r".repeat(60)
   submit_all(port, name, List.filled(10_000, numbered("flagged", 20)))
   socket = net.connect("127.0.0.1", port)
   var connection = signed_in(socket, "drafter")
-  cover = ask(edit connection, `{"op":"collect"}`)
-  review = List.filled_by(cover.at("letters").int(), _ => {
-    Text(receive(edit connection).at("reference").text())
-  })
-
-  request = json.object().put("op", "reply").put("handout", cover.at("handout").text())
+  (handout, review) = collect(edit connection)
+  request = json.object().put("op", "reply").put("handout", handout)
   line = request.put("text", "x".repeat(largest_text)).put("review", review).finish()
   check(ask(edit connection, line).at("reviews").as_int() == 10_000, "each letter can be flagged")
 }
@@ -151,6 +184,7 @@ fn main() {
   try_largest_shortened_bundle(port)
   try_slowest_letters(port, ["a ", "b "], writers: 64)
   try_slowest_letters(port, ["c ", "d "], writers: 5)
+  try_largest_splits(port)
   try_outbox(port)
   try_largest_reply(port)
   check(exec.stop(server, :term, 20s) is :exited(0), "the server stops cleanly")
