@@ -94,11 +94,23 @@ fn join(edit state: State, id: TaskId, reference: Reference, writer: Writer, tex
 // Begins a campaign for the letters that a split moves, and returns its id. `left` has the rest of
 // the handout's letters, and both lists are in the handout's order.
 pub fn divide(edit state: State, id: TaskId, moved: [Reference], left: [Reference]) -> TaskId {
-  campaign = state.campaigns.get(id) else fail Refusal.cannot_split  // A review has no campaign.
-  old_panel = filled(state, campaign.panel.filter(member => not moved.has(member)), left)
-  new_panel = filled(state, [], moved)
-  if old_panel.is_empty() or new_panel.is_empty() { fail Refusal.cannot_split }
+  // The id is a new one, and no other task gains or loses a campaign.
+  claim if succeeds {
+    (old state).campaigns.row(id) is not none
+      and (old state).task_count < Int(result) <= state.task_count
+      and every other: TaskId {
+        other == result
+          or (state.campaigns.row(other) is none) == ((old state).campaigns.row(other) is none)
+      }
+  }
 
+  claim if fails { identical(state, old state) }
+
+  campaign = state.campaigns.get(id) else panic("a bundle has a campaign")
+  old_panel = filled(state, campaign.panel.filter(member => not moved.has(member)), left)
+  if old_panel.is_empty() { fail Refusal.cannot_split }
+
+  new_panel = filled(state, [], moved)
   new_id = state.new_task_id()
   save(edit state, id, old_panel, text_of(state, old_panel))
   save(edit state, new_id, new_panel, text_of(state, new_panel))

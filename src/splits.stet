@@ -26,22 +26,66 @@ fn SplitRequest.key(self) -> SplitKey {
 
 // Sending the same split again changes nothing, so a client can safely retry.
 pub fn split(edit state: State, drafter: Str, request: SplitRequest) -> SplitReceipt {
+  spec before = old state
+
+  // **Letters.** A letter changes only by leaving this drafter's handout for the new bundle. So
+  // none is closed, and no due date changes.
+  claim every reference: Reference {
+    state.letters.row(reference) == before.letters.row(reference)
+      or (succeeds and is_moved(before, state, reference, result.task) and any task: TaskId {
+        before.handouts.row(task) is some(lent)
+          and lent.id == request.handout
+          and lent.drafter == drafter
+          and lent.added_words.has(reference)
+      })
+  }
+
+  // **Answers.** It makes no message, and a moved letter isn't in any handout that could answer it.
+  claim identical(state.outbox, before.outbox)
+  claim if before.has_true_counts() and before.keeps_reviews_apart() {
+    every task: TaskId {
+      if state.handouts.row(task) is some(lent) {
+        every reference, _ in lent.added_words {
+          state.letters.row(reference) == before.letters.row(reference)
+        }
+      }
+    }
+  }
+
+  claim if fails { identical(state, before) }
+
+  // **Due dates.** Both bundles are due with their own oldest letters.
+  claim if before.delays_no_letter() { state.delays_no_letter() }
+  claim if before.hurries_no_task() and before.has_true_counts() { state.hurries_no_task() }
+
+  claim if before.has_true_counts() { state.has_true_counts() }
+  claim if before.keeps_reviews_apart() { state.keeps_reviews_apart() }
+
   key = request.key()
   if state.splits.get(key) is some(earlier) and earlier.drafter == drafter {
     return earlier.receipt
   }
 
   (task, handout) = handouts.held_by(state, drafter, request.handout)
-  chosen = chosen_letters(state, handout, request)
-  moved = handout.added_words.keys().filter(reference => chosen.has(reference))
-  left = handout.added_words.filter((reference, _) => not chosen.has(reference))
-  if moved.is_empty() { fail Refusal.cannot_split }
+  (moved, left) = partition(handout.added_words, chosen_letters(state, handout, request))
+  is_review = moved.any(each => state.letter(each).stage is not :bundled)
+  if is_review or moved.is_empty() { fail Refusal.cannot_split }
 
   new_task = campaigns.divide(edit state, task, moved, left.keys())
   state.split_texts.put(task, handout.representative)
   state.split_texts.put(new_task, handout.representative)
 
   move_letters(edit state, moved, new_task)
+  prove if before.has_true_counts() { before.are_open_in(task, handout.added_words) }
+  prove if before.has_true_counts() { state.are_open_in(task, left) }
+  prove if before.has_true_counts() {
+    every other: TaskId {
+      if other != task and before.handouts.row(other) is some(lent) {
+        state.are_open_in(other, lent.added_words)
+      }
+    }
+  }
+
   schedule.reschedule(edit state, task)
   schedule.reschedule(edit state, new_task)
   if left.is_empty() {
@@ -67,8 +111,46 @@ fn chosen_letters(state: State, handout: Handout, request: SplitRequest) -> Set<
   Set.of(named)
 }
 
+// Returns the chosen letters, and the counts of the others, both in the handout's order.
+fn partition(
+  added_words: Map<Reference, Int>,
+  chosen: Set<Reference>,
+) -> (List<Reference>, Map<Reference, Int>) {
+  claim every reference in result.0 { added_words.has(reference) }
+  claim every reference, added in result.1 {
+    added_words.get(reference) == added and not result.0.has(reference)
+  }
+
+  moved = added_words.keys().filter(reference => chosen.has(reference))
+  (moved, added_words.filter((reference, _) => not chosen.has(reference)))
+}
+
 fn move_letters(edit state: State, moved: [Reference], task: TaskId) {
-  for reference in moved {
+  claim every reference: Reference {
+    if moved.has(reference) {
+      is_moved(old state, state, reference, task)
+    } else {
+      state.letters.row(reference) == (old state).letters.row(reference)
+    }
+  }
+
+  for i, reference in moved {
+    invariant every other: Reference {
+      if moved[..i].has(other) {
+        is_moved(old state, state, other, task)
+      } else {
+        state.letters.row(other) == (old state).letters.row(other)
+      }
+    }
+
     state.letters.put(reference, Letter { ..state.letter(reference), task })
   }
+}
+
+// ## Terms for the claims
+
+// The letter is now in that task, and is otherwise as it was.
+spec fn is_moved(before: State, after: State, reference: Reference, task: TaskId) -> Bool {
+  before.letters.row(reference) is some(was)
+    and after.letters.row(reference) == Letter { ..was, task }
 }

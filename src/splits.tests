@@ -108,6 +108,8 @@ test "a split that's refused gets the first reason that applies, and changes not
   review = desk.collect("dana")
   expect desk.split(review, ["a"]) fails Refusal.not_in_handout
   expect desk.split(review, ["b"]) fails Refusal.cannot_split
+  expect desk.split(review, []) fails Refusal.cannot_split
+  expect desk.split_by(review, each("pension", "visa")) fails Refusal.cannot_split
   expect queue(desk) == [(2, 1)]
 }
 
