@@ -134,15 +134,7 @@ fn move_letters(edit state: State, moved: [Reference], task: TaskId) {
     }
   }
 
-  for i, reference in moved {
-    invariant every other: Reference {
-      if moved[..i].has(other) {
-        is_moved(old state, state, other, task)
-      } else {
-        state.letters.row(other) == (old state).letters.row(other)
-      }
-    }
-
+  for reference in moved {
     state.letters.put(reference, Letter { ..state.letter(reference), task })
   }
 }
