@@ -39,6 +39,8 @@ A campaign's writers, and their first letters, are always those on its panel. A 
 - While a bundle is held, the letters that join it wait, and no other drafter gets them.
 - A split fills the new panel from the moved letters, in the handout's order, with one letter for each writer. The old panel loses only its moved letters, and is filled in the same way from those left in the handout. Letters that wait outside the handout fill neither.
 - Both texts are then worked out afresh, however little the letters have in common. A panel of one has its whole letter as its text. If a text is empty, no later letter joins that campaign.
+- A letter can't take a free place on a panel if the new text would no longer match it, or a panel letter that matches now. It goes to the next closest campaign instead. A letter that a split left on the panel, and that already doesn't match, keeps nobody out.
+- If splits have made more than 32 campaigns with nearly the same text, the search can miss those with the smallest panels, and of those the oldest. A copy then joins the closest of the others, with its differences marked.
 - A split is a repeat if it has the same drafter and handout, and either the same set of references or a phrase with the same words. Naming the letters that a phrase moved isn't a repeat.
 - A split doesn't renew the lease. Like a reply, it's accepted after the lease has run out, until another drafter collects the task.
 - A phrase matches whole words anywhere in a letter, even across the end of a sentence. Only the request's line limits its size.
