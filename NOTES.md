@@ -1,7 +1,7 @@
 # Notes
 
 ## Open questions
-None.
+- Should a `review_over` that's above the office's threshold close the letters between the two? Its ticket says that a reply "closes the rest", but SPEC.md says that a letter above the threshold always gets individual review (rule 2). That rule is kept: the reply is accepted, and those letters still go to review. So `review_over` can only lower the line.
 
 ## Rules that must always hold
 1. A reply closes only the letters that were in the bundle when it was handed out.
@@ -14,11 +14,14 @@ None.
 8. While a campaign has five writers or fewer, every letter in a new handout of its bundle has all the words of that handout's representative text, in order.
 9. A split closes no letter and makes no message, and a moved letter is never answered by the handout that it left.
 10. While either campaign of a split has five writers or fewer, the text of its new bundle handouts has only words of its latest split handout's text, in order.
+11. A bundle's reply never closes a letter that adds more words than its `review_over`.
+12. An accepted reply makes the same messages with `review_over` as it would without.
 
 A campaign's writers, and their first letters, are always those on its panel. A letter's added text is counted against the handout that answers it.
 
 ## Other rules
-- The threshold is 12 words by default, which lets a signature and a short address through. An addition of that many or fewer is marked, and is reviewed only if the drafter flags it.
+- The threshold is 12 words by default, which lets a signature and a short address through. An addition of that many or fewer is marked, and is reviewed only if the drafter flags it or gives a `review_over` below its count.
+- A reply is a repeat only if its `review_over` is the same number, or is missing both times, even where another number would settle the letters in the same way. A `null` counts as missing.
 - A paragraph that writers add after the representative text is settled counts as added in each letter, however many have it, until a drafter splits those letters off.
 - A letter that goes to review also gets the bundle's reply, even if the drafter flagged it. Its review makes a second message.
 - The office has 30 calendar days to answer, by default. Weekends and holidays aren't considered.
