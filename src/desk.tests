@@ -3,7 +3,7 @@ import time
 import ./handouts
 import ./intake { Submission }
 import ./letters { Letter, Reference }
-import ./office { Office }
+import ./office { Office, Threshold }
 import ./replies
 import ./splits { SplitRequest }
 import ./state { Handout, Receipt, SplitReceipt, State }
@@ -36,11 +36,13 @@ pub fn Desk.reply(
   handout: Handout,
   text: Str = "Thank you for writing.",
   review: List<Reference> = [],
+  review_over: Threshold? = none,
 ) -> Receipt {
   replies.acknowledge(edit @state, handout.drafter, replies.Acknowledgment {
     handout: handout.id,
     text,
     review,
+    review_over,
   })
 }
 

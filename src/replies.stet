@@ -3,6 +3,7 @@
 import json { Json }
 import ./handouts
 import ./letters { Body, HandoutId, Reference, TaskId, Writer }
+import ./office { Threshold }
 import ./refusal { Refusal }
 import ./schedule
 import ./state { Handout, Message, MessageKey, Receipt, Reply, State }
@@ -14,6 +15,9 @@ pub data Acknowledgment is Json {
   // Letters that the drafter wants reviewed, however few words they add. Just a "not" can reverse
   // what a letter asks for.
   review: List<Reference> = [],
+
+  // A bundle's letters are also reviewed if they add more words than this.
+  review_over: Threshold? = none,
 }
 
 // Sending the same reply again changes nothing, so a client can safely retry.
@@ -45,8 +49,14 @@ pub fn acknowledge(edit state: State, drafter: Str, acknowledgment: Acknowledgme
     every task: TaskId {
       if before.handouts.row(task) is some(lent) and lent.id == acknowledgment.handout {
         every reference, _ in lent.added_words {
-          is_settled(before, state, lent, reference, acknowledgment.review.has(reference))
-            and has_message(before, state, lent, reference)
+          is_settled(
+            before,
+            state,
+            lent,
+            reference,
+            acknowledgment.review.has(reference),
+            acknowledgment.review_over,
+          ) and has_message(before, state, lent, reference)
         }
       }
     }
@@ -81,7 +91,7 @@ pub fn acknowledge(edit state: State, drafter: Str, acknowledgment: Acknowledgme
   // **Tasks.** Each review has one to itself.
   claim if before.keeps_reviews_apart() { state.keeps_reviews_apart() }
 
-  Acknowledgment { handout: id, text, review } = acknowledgment
+  Acknowledgment { handout: id, text, review, review_over } = acknowledgment
   if state.replies.get(id) is some(earlier) {
     is_repeat = earlier.drafter == drafter and earlier.text == text and earlier.flagged == review
     if not is_repeat { fail Refusal.already_answered }
@@ -92,7 +102,7 @@ pub fn acknowledge(edit state: State, drafter: Str, acknowledgment: Acknowledgme
   if not review.all(reference => handout.added_words.has(reference)) { fail Refusal.not_in_handout }
 
   messages = queue_messages(edit state, handout)
-  reviews = settle_letters(edit state, handout, Set.of(review))
+  reviews = settle_letters(edit state, handout, Set.of(review), review_over)
   state.handouts.remove(task)
   schedule.reschedule(edit state, task)
 
@@ -154,10 +164,15 @@ fn queue_messages(edit state: State, handout: Handout) -> Size {
 }
 
 // Returns the number of letters that went to review.
-fn settle_letters(edit state: State, handout: Handout, flagged: Set<Reference>) -> Int {
+fn settle_letters(
+  edit state: State,
+  handout: Handout,
+  flagged: Set<Reference>,
+  review_over: Threshold?,
+) -> Int {
   claim every reference: Reference {
     if handout.added_words.has(reference) {
-      is_settled(old state, state, handout, reference, flagged.has(reference))
+      is_settled(old state, state, handout, reference, flagged.has(reference), review_over)
     } else {
       state.letters.row(reference) == (old state).letters.row(reference)
     }
@@ -171,11 +186,15 @@ fn settle_letters(edit state: State, handout: Handout, flagged: Set<Reference>) 
     }
   }
 
+  // A drafter can lower the line but can't raise it, since a letter that's above the office's
+  // threshold always gets individual review.
+  threshold = min(handout.threshold, review_over else handout.threshold)
+
   var reviews = 0
   for reference, added_words in handout.added_words {
     invariant every other: Reference {
       if handout.added_words.has(other) and not _rest.has(other) {
-        is_settled(old state, state, handout, other, flagged.has(other))
+        is_settled(old state, state, handout, other, flagged.has(other), review_over)
       } else {
         state.letters.row(other) == (old state).letters.row(other)
       }
@@ -189,7 +208,7 @@ fn settle_letters(edit state: State, handout: Handout, flagged: Set<Reference>) 
     }
 
     var letter = state.letter(reference)
-    is_above_threshold = letter.stage is :bundled and added_words > handout.threshold
+    is_above_threshold = letter.stage is :bundled and added_words > threshold
     if is_above_threshold or flagged.has(reference) {
       letter.stage = :in_review(handout.id)
       letter.task = state.new_task_id()
@@ -208,18 +227,20 @@ fn settle_letters(edit state: State, handout: Handout, flagged: Set<Reference>) 
 // ## Terms for the claims
 
 // The letter keeps its due date. It's in review if the drafter flagged it, or if it was in a bundle
-// and added more than the threshold. Otherwise it's closed.
+// and added more than the threshold or the reply's `review_over`. Otherwise it's closed.
 spec fn is_settled(
   before: State,
   after: State,
   lent: Handout,
   reference: Reference,
   is_flagged: Bool,
+  review_over: Threshold?,
 ) -> Bool {
   was = before.letters.row(reference) else return false
   now = after.letters.row(reference) else return false
   added = lent.added_words.get(reference) else return false
-  needs_review = is_flagged or (was.stage is :bundled and added > lent.threshold)
+  adds_too_much = added > lent.threshold or (review_over is some(limit) and added > limit)
+  needs_review = is_flagged or (was.stage is :bundled and adds_too_much)
   now.due == was.due
     and if needs_review { now.stage == :in_review(lent.id) } else { now.stage is :closed }
 }

@@ -1,5 +1,6 @@
 import ./briefs
 import ./desk { day, Desk }
+import ./outbox
 import ./samples { ferry, numbered, pension, visa }
 import ./words { Words }
 
@@ -170,4 +171,109 @@ test "any letters at all can be collected, marked and closed" (letters: List<(Bo
   }
 
   expect desk.state.letters.all().values().all(letter => letter.stage is :closed)
+}
+
+// ## A reply's own line for review
+
+const keep =
+  "Please keep the Gull Island ferry running all winter. It is our only link to the mainland."
+
+const asking: Text = "{keep} Why did my pension stop in May?"
+
+// These add 0, 0, 0, 2, 7 and 14 words.
+fn six_letters() -> Desk {
+  var desk = Desk {}
+  for name in ["a", "b", "c"] { _ = desk.submit(name, keep) }
+  _ = desk.submit("d", "{keep} Thank you.")
+  _ = desk.submit("e", asking)
+  _ = desk.submit("f", "{keep} {pension}")
+  desk
+}
+
+// Each letter that's in review, and its task's number.
+fn in_review(desk: Desk) -> List<(Text, Int)> {
+  reviewed = desk.state.letters.all().keys().filter(name => stage(desk, name) == "review")
+  reviewed.map(name => (Text(name), Int(desk.state.letter(name).task)))
+}
+
+test "a letter that adds more than review_over gets an ordinary review, which that can't reopen" {
+  var desk = six_letters()
+  bundle = desk.collect("dana")
+  expect bundle.added_words.values() == [0, 0, 0, 2, 7, 14]
+  expect desk.reply(bundle, "It stays.", review_over: 2)
+    == Receipt { messages: 6, closed: 4, reviews: 2 }
+  expect stage(desk, "d") == "closed" and in_review(desk) == [("e", 2), ("f", 3)]
+  expect schedule.list(desk.state).tasks.map(task => task.due) == [day(30), day(30)]
+
+  review = desk.collect("dana")
+  expect review.added_words.keys() == ["e"]
+  expect briefs.cover(desk.state, TaskId(2), review).earlier_reply == "It stays."
+  expect desk.reply(review, review_over: 0) == Receipt { messages: 1, closed: 1, reviews: 0 }
+  expect desk.reply(desk.collect("dana"), review: ["f"], review_over: 99).reviews == 1
+}
+
+test "a letter that adds exactly review_over is closed" {
+  var desk = six_letters()
+  cases: List<(Threshold?, Int, Int)> = [(0, 3, 3), (6, 4, 2), (7, 5, 1), (none, 5, 1)]
+  (review_over, closed, reviews) = cases[each(0..4)]
+  expect desk.reply(desk.collect("dana"), review_over: review_over)
+    == Receipt { messages: 6, closed, reviews }
+}
+
+test "review_over can't close a letter that's above the office's threshold" {
+  var desk = six_letters()
+  receipt = desk.reply(desk.collect("dana"), review_over: each(12, 13, 14, Int.max_value()))
+  expect receipt == Receipt { messages: 6, closed: 5, reviews: 1 }
+  expect in_review(desk) == [("f", 2)]
+}
+
+test "listed letters and those above review_over get one review each, in the handout's order" {
+  var desk = six_letters()
+  review: List<Reference> = if each(true, false) { ["a", "e"] } else { ["e", "a"] }
+  receipt = desk.reply(desk.collect("dana"), review: review, review_over: 2)
+  expect receipt == Receipt { messages: 6, closed: 3, reviews: 3 }
+  expect in_review(desk) == [("a", 2), ("e", 3), ("f", 4)]
+}
+
+test "review_over doesn't reach a letter that was split off" {
+  var desk = six_letters()
+  bundle = desk.collect("dana")
+  _ = desk.split(bundle, ["e"])
+  expect desk.reply(bundle, review_over: 0) == Receipt { messages: 5, closed: 3, reviews: 2 }
+  expect stage(desk, "e") == "bundled" and desk.state.letter("e").task == TaskId(2)
+
+  moved = desk.collect("dana")
+  expect moved.added_words.values() == [7]
+  expect desk.reply(moved) == Receipt { messages: 1, closed: 1, reviews: 0 }
+}
+
+test "nor does it reach the bundle's next handout" {
+  var desk = Desk {}
+  desk.office.handout_letters = 2
+  for i, name in ["a", "b", "c", "d"] {
+    _ = desk.submit(name, if i % 2 == 0 { keep } else { asking })
+  }
+
+  first = desk.collect("dana")
+  expect first.added_words.keys() == ["a", "b"]
+  expect desk.reply(first, review_over: 0) == Receipt { messages: 2, closed: 1, reviews: 1 }
+
+  second = desk.collect("dana")
+  expect second.added_words.keys() == ["c", "d"]
+  expect desk.reply(second) == Receipt { messages: 2, closed: 2, reviews: 0 }
+}
+
+test "a reply makes the same messages with any review_over as without" (review_over: Threshold) {
+  var desk = six_letters()
+  _ = desk.submit("a.2", asking, received: -1)
+  _ = desk.submit("e.2", keep, received: -1)
+  bundle = desk.collect("dana")
+  var without = copy desk
+  _ = desk.reply(bundle, review_over: review_over)
+  _ = without.reply(bundle)
+  expect outgoing(desk) == outgoing(without) and outgoing(desk).size == 6
+}
+
+fn outgoing(desk: Desk) -> List<outbox.Outgoing> {
+  outbox.page(desk.state, none).map(key => outbox.outgoing(desk.state, key))
 }

@@ -12,7 +12,12 @@ test "every request that's within the limits on its parts fits in a line" {
 
   request: Request = each(
     Request.submit(Submission { reference, writer, text, received: time.date(Moment.epoch()) }),
-    Request.reply(Acknowledgment { handout, text, review: List.filled(letters, reference) }),
+    Request.reply(Acknowledgment {
+      handout,
+      text,
+      review: List.filled(letters, reference),
+      review_over: Int.max_value(),
+    }),
     Request.split(splits.SplitRequest { handout, letters: List.filled(letters, reference) }),
     Request.split(splits.SplitRequest { handout, phrase: text }),
     Request.outbox(protocol.OutboxRequest { after: MessageId { handout, writer } }),
