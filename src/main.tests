@@ -524,3 +524,88 @@ test "when a late split races with another drafter's collect, no letter goes to 
     expect member(taken, "letters") == if receipt == split_receipt { "2" } else { "4" }
   })
 }
+
+// ## A reply's own line for review
+
+// Dana collects letters that add 0, 0, 0, 2, 7 and 14 words.
+fn collect_six_letters() -> Text {
+  additions: List<Str> = ["", "", "", " Thank you.", " Why did my pension stop in May?"]
+  for i, name in ["a", "b", "c", "d", "e"] { _ = submit(name, "{ferry}{additions[i]}") }
+  _ = submit("f", "{ferry} {pension}")
+  collect("dana")
+}
+
+// Answers the handout that `collect` returned. `review_over` is that member's JSON.
+fn reply_over(drafter: Str, brief: Str, review_over: Str) -> Text {
+  start_of_line = `{"op":"reply","text":"It stays.","handout":"` + member(brief, "handout")
+  send(drafter, start_of_line + `","review_over":` + review_over + "}")
+}
+
+const receipt_over_two = `{"messages":6,"closed":4,"reviews":2}`
+
+test "after a restart, a reply is a repeat only with the same review_over" {
+  with_server(() => {
+    brief = collect_six_letters()
+    expect reply_over("dana", brief, "2") == receipt_over_two
+
+    power_loss()
+    start([])
+    reconnect_all()
+    expect reply_over("dana", brief, "2") == receipt_over_two
+    expect member(reply_over("dana", brief, "3"), "error") == "already_answered"
+    expect member(reply("dana", brief, "It stays."), "error") == "already_answered"
+    expect waiting_messages().size == 6 and queued() == [(2, 1), (3, 1)]
+  })
+}
+
+test "review_over has to be a whole number that's 0 or more" {
+  with_server(() => {
+    brief = collect_six_letters()
+    expect member(reply_over("dana", brief, each("-1", "2.5", `"2"`)), "error") == "bad_request"
+    expect waiting_messages().is_empty()
+    reconnect_all()
+    expect reply_over("dana", brief, "2") == receipt_over_two
+  })
+}
+
+test "a review_over of null is the same as none" {
+  with_server(() => {
+    brief = collect_six_letters()
+    receipt = `{"messages":6,"closed":5,"reviews":1}`
+    expect reply_over("dana", brief, "null") == receipt
+    expect reply("dana", brief, "It stays.") == receipt
+  })
+}
+
+test "whatever fails, a reply is saved with its review_over" {
+  with_server(() => {
+    brief = collect_six_letters()
+    first_try = simulate(() => reply_over("dana", brief, "2"))
+    reconnect_all()
+    if first_try == receipt_over_two {
+      expect member(reply("dana", brief, "It stays."), "error") == "already_answered"
+    }
+
+    expect reply_over("dana", brief, "2") == receipt_over_two
+    expect waiting_messages().size == 6 and queued() == [(2, 1), (3, 1)]
+  })
+}
+
+test "when replies that differ only in review_over race, just one of them takes effect" {
+  with_server(() => {
+    brief = collect_six_letters()
+    _ = send("dana again", sign_in_line("drafter", "dana"))
+    (two, zero) = simulate(only: [], () => {
+      tasks.all(() => reply_over("dana", brief, "2"), () => reply_over("dana again", brief, "0"))
+    })
+
+    if two == receipt_over_two {
+      expect member(zero, "error") == "already_answered" and queued().size == 2
+    } else {
+      expect zero == `{"messages":6,"closed":3,"reviews":3}`
+      expect member(two, "error") == "already_answered" and queued().size == 3
+    }
+
+    expect waiting_messages().size == 6
+  })
+}

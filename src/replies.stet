@@ -93,7 +93,10 @@ pub fn acknowledge(edit state: State, drafter: Str, acknowledgment: Acknowledgme
 
   Acknowledgment { handout: id, text, review, review_over } = acknowledgment
   if state.replies.get(id) is some(earlier) {
-    is_repeat = earlier.drafter == drafter and earlier.text == text and earlier.flagged == review
+    is_repeat = earlier.drafter == drafter
+      and earlier.text == text
+      and earlier.flagged == review
+      and earlier.review_over == review_over
     if not is_repeat { fail Refusal.already_answered }
     return earlier.receipt
   }
@@ -113,6 +116,7 @@ pub fn acknowledge(edit state: State, drafter: Str, acknowledgment: Acknowledgme
     flagged: review,
     representative: handout.representative,
     receipt,
+    review_over,
   })
 
   receipt

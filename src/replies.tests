@@ -235,6 +235,20 @@ test "listed letters and those above review_over get one review each, in the han
   expect in_review(desk) == [("a", 2), ("e", 3), ("f", 4)]
 }
 
+test "a repeat has to have the same review_over, even where another would do the same" {
+  var desk = six_letters()
+  choices: List<Threshold?> = [none, 0, 1, 12, 13]
+  (first, second) = (choices[each(0..5)], choices[each(0..5)])
+  if each(true, false) { _ = desk.reply(desk.collect("dana")) }  // The next handout is a review.
+  handout = desk.collect("dana")
+  receipt = desk.reply(handout, review_over: first)
+  if first == second {
+    expect desk.reply(handout, review_over: second) == receipt
+  } else {
+    expect desk.reply(handout, review_over: second) fails Refusal.already_answered
+  }
+}
+
 test "review_over doesn't reach a letter that was split off" {
   var desk = six_letters()
   bundle = desk.collect("dana")

@@ -6,6 +6,7 @@ import time
 import server/saved_state
 import server/store
 import ./letters { Body, HandoutId, Letter, Reference, TaskId, TaskKind, Writer }
+import ./office { Threshold }
 import ./passages
 import ./runs { Run }
 import ./words { Words }
@@ -57,6 +58,7 @@ pub data Reply {
   flagged: List<Reference>,
   representative: Text,
   receipt: Receipt,
+  review_over: Threshold? = none,  // As the drafter gave it, so that a repeat can be recognized.
 }
 
 // A reply that's still to be sent to one writer, and which of their letters it answers.
