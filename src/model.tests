@@ -4,6 +4,7 @@ import sim
 import ./desk { day, Desk }
 import ./handouts
 import ./letters { Reference }
+import ./office { Threshold }
 import ./refusal { Refusal }
 import ./schedule
 import ./splits { SplitRequest }
@@ -168,18 +169,16 @@ fn collect(edit desk: Desk, edit model: Model, drafter: Str) {
   model.loans.push(Loan { handout, task, references, common, expires: desk.now + 1h })
 }
 
-fn reply(edit desk: Desk, edit model: Model, loan: Loan) {
-  _ = desk.reply(loan.handout)
+fn reply(edit desk: Desk, edit model: Model, loan: Loan, review_over: Threshold? = none) {
+  _ = desk.reply(loan.handout, review_over: review_over)
   for edit letter in model.letters {
     if not loan.references.has(letter.reference) { continue }
     model.messages.push_unique((Text(loan.handout.id), letter.writer))
     was_reviewed = loan.task == letter.reference
     letter.answered_with = loan.common
-    letter.task = if letter.added_words(loan.common) > threshold and not was_reviewed {
-      letter.reference
-    } else {
-      none
-    }
+    added = letter.added_words(loan.common)
+    adds_too_much = added > threshold or (review_over is some(limit) and added > limit)
+    letter.task = if adds_too_much and not was_reviewed { letter.reference } else { none }
   }
 }
 
@@ -241,6 +240,11 @@ fn random_addition(model: Model, writer: Str, campaign: Int) -> Addition {
   if size == 0 { plain } else { Addition { name: "p{model.letters.size}", size, at } }
 }
 
+// Half of the replies have one, which is at or just under the size of some additions.
+fn random_review_over() -> Threshold? {
+  if Sim.below(2) == 0 { none } else { [0, 2, 3, 11, 12, 13, 25][Sim.below(7)] }
+}
+
 fn take_step(edit desk: Desk, edit model: Model) {
   match Sim.below(10) {
     0..=2 => {
@@ -255,7 +259,7 @@ fn take_step(edit desk: Desk, edit model: Model) {
       if Sim.below(4) == 0 {
         handouts.release(edit desk.state, loan.handout.drafter, loan.handout.id)
       } else {
-        reply(edit desk, edit model, loan)
+        reply(edit desk, edit model, loan, random_review_over())
       }
     }
   }

@@ -34,13 +34,20 @@ fn signed_in(socket: net.Conn, role: Str) -> Connection {
 
 // Submits the texts from several clients at once, and checks that they all join one bundle.
 // Each has its own writer. If there are fewer `writers`, the last of them sends all of the rest.
-fn submit_all(port: net.Port, name: Str, texts: [Text], writers: Size? = none) {
+fn submit_all(
+  port: net.Port,
+  name: Str,
+  texts: [Text],
+  writers: Size? = none,
+  received: Text? = none,
+) {
   last_writer = (writers else texts.size) - 1
   bundles = tasks.map_index(clients, client => {
     socket = net.connect("127.0.0.1", port)
     var connection = signed_in(socket, "mailroom"), seen = List<Int>()
     for i in client..texts.size by clients {
-      request = json.object().put("op", "submit").put("reference", "{name}{i}")
+      request =
+        json.object().put("op", "submit").put("reference", "{name}{i}").put("received", received)
       line = request.put("writer", "{name}{min(i, last_writer)}").put("text", texts[i]).finish()
       seen.push_unique(ask(edit connection, line).at("task").int())
     }
@@ -155,6 +162,21 @@ fn try_largest_reply(port: net.Port) {
   check(ask(edit connection, line).at("reviews").as_int() == 10_000, "each letter can be flagged")
 }
 
+// Every letter of a full handout has a signature, and goes to review without being listed.
+fn try_largest_review_over(port: net.Port) {
+  campaign = numbered("signed", 300)
+  texts = List.filled_by(10_000, i => "{campaign} writer{i}")
+
+  // These are the oldest, so they go out before any reviews that are waiting.
+  submit_all(port, "o".repeat(60), texts, received: "2020-01-01")
+  socket = net.connect("127.0.0.1", port)
+  var connection = signed_in(socket, "drafter")
+  (handout, _) = collect(edit connection)
+  request = json.object().put("op", "reply").put("handout", handout)
+  line = request.put("text", "x".repeat(largest_text)).put("review_over", 0).finish()
+  check(ask(edit connection, line).at("reviews").as_int() == 10_000, "each signature is reviewed")
+}
+
 fn try_outbox(port: net.Port) {
   socket = net.connect("127.0.0.1", port)
   var connection = signed_in(socket, "mailroom")
@@ -187,5 +209,6 @@ fn main() {
   try_largest_splits(port)
   try_outbox(port)
   try_largest_reply(port)
+  try_largest_review_over(port)
   check(exec.stop(server, :term, 20s) is :exited(0), "the server stops cleanly")
 }
