@@ -62,6 +62,21 @@ pub fn acknowledge(edit state: State, drafter: Str, acknowledgment: Acknowledgme
     }
   }
 
+  // **The drafter's line.** No letter is closed from its bundle if its own text adds more words
+  // than `review_over` to the text that the drafter saw.
+  claim if before.has_true_counts() and acknowledgment.review_over is some(limit) {
+    every reference: Reference {
+      if before.letters.row(reference) is some(was)
+          and was.stage is :bundled
+          and state.letters.row(reference)?.stage == some(:closed) {
+        before.handouts.row(was.task) is some(lent)
+          and before.is_counted(lent)
+          and lent.added_words.get(reference) is some(added)
+          and added <= limit
+      }
+    }
+  }
+
   // **Nobody else.** Each new message is for a writer in the handout, and lists only their letters.
   // Every message that was already in the outbox stays as it was.
   claim every key: MessageKey {
@@ -78,7 +93,9 @@ pub fn acknowledge(edit state: State, drafter: Str, acknowledgment: Acknowledgme
   }
 
   claim if succeeds {
-    state.replies.row(acknowledgment.handout) is some(saved) and saved.text == acknowledgment.text
+    state.replies.row(acknowledgment.handout) is some(saved)
+      and saved.text == acknowledgment.text
+      and saved.review_over == acknowledgment.review_over
   }
 
   // **Due dates.** The reviews, and the letters that stay in the bundle, are queued in time.
