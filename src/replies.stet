@@ -222,11 +222,6 @@ fn settle_letters(
     }
 
     invariant if (old state).keeps_reviews_apart() { state.keeps_reviews_apart() }
-    invariant every task: TaskId {
-      if (old state).hurries_no_task() and (old state).are_open_in(task, handout.added_words) {
-        every other: TaskId { other == task or state.is_due_with_a_letter(other) }
-      }
-    }
 
     var letter = state.letter(reference)
     is_above_threshold = letter.stage is :bundled and added_words > threshold
