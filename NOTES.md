@@ -22,6 +22,7 @@ A campaign's writers, and their first letters, are always those on its panel. A 
 ## Other rules
 - The threshold is 12 words by default, which lets a signature and a short address through. An addition of that many or fewer is marked, and is reviewed only if the drafter flags it or gives a `review_over` below its count.
 - A reply is a repeat only if its `review_over` is the same number, or is missing both times, even where another number would settle the letters in the same way. A `null` counts as missing.
+- A `review_over` has to be written without a point, and fit a signed 64-bit integer. So `2.0` is a `bad_request`.
 - A paragraph that writers add after the representative text is settled counts as added in each letter, however many have it, until a drafter splits those letters off.
 - A letter that goes to review also gets the bundle's reply, even if the drafter flagged it. Its review makes a second message.
 - The office has 30 calendar days to answer, by default. Weekends and holidays aren't considered.
