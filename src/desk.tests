@@ -1,12 +1,15 @@
 // Runs requests on a plain State, with no disk and no server.
 import time
+import ./briefs
 import ./handouts
 import ./intake { Submission }
 import ./letters { Letter, Reference }
 import ./office { Office, Threshold }
+import ./passages { Difference }
 import ./replies
 import ./splits { SplitRequest }
 import ./state { Handout, Receipt, SplitReceipt, State }
+import ./words { Words }
 
 pub data Desk {
   state: State = State.new(),
@@ -26,9 +29,22 @@ pub fn Desk.submit(edit self, reference: Str, text: Str, received: Int = 0) -> L
   intake.submit(edit @state, submission, @office, day(1_000))
 }
 
+// Each text is from a new writer, and a handout lists them in this order.
+pub fn Desk.submit_all(edit self, texts: [Text]) {
+  for text in texts { _ = @submit("n{@state.letters.size().zero_pad(4)}", text) }
+}
+
+pub fn Desk.submit_copies(edit self, count: Size, text: Text) {
+  @submit_all(List.filled(count, text))
+}
+
 pub fn Desk.collect(edit self, drafter: Str) -> Handout {
   @id_count += 1
   handouts.collect(edit @state, drafter, @office, @now, "h{@id_count.zero_pad(4)}").1
+}
+
+pub fn Desk.differences(self, handout: Handout, reference: Str) -> List<Difference> {
+  briefs.mark(@state, handout, Words(handout.representative), reference).differences
 }
 
 pub fn Desk.reply(

@@ -1,6 +1,5 @@
 // While a campaign has five writers or fewer, its handouts have a shortened representative text.
 import clock { FakeClock }
-import ./briefs
 import ./desk { day, Desk }
 import ./handouts
 import ./letters { TaskId }
@@ -21,10 +20,6 @@ fn desk_with(letters: [(Str, Str)]) -> Desk {
   desk
 }
 
-fn differences(desk: Desk, handout: Handout, reference: Str) -> List<Difference> {
-  briefs.mark(desk.state, handout, Words(handout.representative), reference).differences
-}
-
 test "a question that two of three writers share is reviewed, in any order of arrival" {
   var letters: List<(Str, Str)> = [("a", asking)]
   letters.insert(each(0..2), ("b", asking))
@@ -38,7 +33,7 @@ test "a question that two of three writers share is reviewed, in any order of ar
   question = Difference { at: plain.size, omitted: "", added: pension }
   for i, (name, _) in letters {
     if name == "c" { continue }
-    expect differences(desk, handout, name) == [question]
+    expect desk.differences(handout, name) == [question]
     letter = desk.state.letter(name)
     expect letter.stage is :in_review(_) and letter.due == day(i + 30)
   }
@@ -140,7 +135,7 @@ test "the text is empty if no word is in every letter, and later copies still jo
   ])
   handout = desk.collect("dana")
   expect handout.representative == "" and handout.added_words.values() == [30, 20, 20, 20]
-  expect differences(desk, handout, "a") == [Difference { at: 0, omitted: "", added: whole }]
+  expect desk.differences(handout, "a") == [Difference { at: 0, omitted: "", added: whole }]
   expect desk.reply(handout) == Receipt { messages: 1, closed: 0, reviews: 4 }
   expect desk.collect("dana").representative == ""
   expect desk.submit("b", whole).task == TaskId(1)
