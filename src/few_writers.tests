@@ -4,7 +4,7 @@ import ./desk { day, Desk }
 import ./handouts
 import ./letters { TaskId }
 import ./passages { Difference }
-import ./samples { ferry, numbered, pension, visa }
+import ./samples { ferry, has_in_order, numbered, pension, visa }
 import ./state { Handout, Receipt }
 import ./words { Words }
 
@@ -179,15 +179,6 @@ fn changed_copy(changes: [Change]) -> Text {
   }
 
   parts.join(" ")
-}
-
-fn has_in_order(letter: [Text], wanted: [Text]) -> Bool {
-  var found: Size = 0
-  for word in letter {
-    if wanted.get(found) == word { found += 1 }
-  }
-
-  found == wanted.size
 }
 
 // The words of the text that aren't in a passage that any of the letters is marked as omitting.

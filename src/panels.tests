@@ -1,6 +1,10 @@
 // A campaign's text has what most of its panel have, even if none of them sent a whole copy.
+import random
 import ./desk { Desk }
+import ./representative { consensus, panel_size }
+import ./samples { has_in_order, numbered }
 import ./state { Receipt }
+import ./words { Words }
 
 const protest = """
   Please do not close the Gull Island ferry this winter. It is our only link to the mainland, and
@@ -47,4 +51,82 @@ test "the text has every sentence, though each writer on the panel cut one" {
   handout = desk.collect("dana")
   expect handout.representative == whole and handout.added_words.values() == List.filled(115, 0)
   expect desk.reply(handout) == Receipt { messages: 115, closed: 115, reviews: 0 }
+}
+
+// ## Any full panel
+
+// `place` is the word's position in the campaign's letter, or none if the writer put it in.
+data Word { key: Text, place: Int? = none, sentence: Int? = none }
+
+// Real campaigns open several sentences in the same way, and keep naming their subject.
+fn random_campaign(edit rng: random.Rng) -> List<Word> {
+  var campaign = List<Word>()
+  for sentence in 0..7 {
+    opening = if rng.chance(0.4) { "we ask that you" } else { "" }
+    subject = if rng.chance(0.4) { "the gull island ferry" } else { "" }
+    (start, end) = (numbered("s{sentence}a", 2), numbered("s{sentence}z", 1 + rng.below(5)))
+    for key in "{opening} {start} {subject} {end}".words() {
+      campaign.push(Word { key, place: campaign.size, sentence })
+    }
+  }
+
+  campaign
+}
+
+type Change = cut_sentence | move_sentence | cut_words | reword | add | quote
+
+fn random_copy(edit rng: random.Rng, campaign: [Word], writer: Int) -> List<Word> {
+  var letter = copy campaign
+  own = Word { key: "own{writer}" }
+  for _ in 0..=rng.below(2) {
+    (at, size, sentence) = (rng.below(letter.size), 1 + rng.below(6), rng.below(7))
+    match Change.all[rng.below(Change.all.size)] {
+      :cut_sentence => letter.retain(word => word.sentence != sentence)
+      :move_sentence => {
+        letter = letter[..at].filter(word => word.sentence != sentence)
+          + letter.filter(word => word.sentence == sentence)
+          + letter[at..].filter(word => word.sentence != sentence)
+      }
+      :cut_words => letter.remove_range(at, min(at + size, letter.size))
+      :reword => letter[at] = own
+      :add => letter = letter[..at] + List.filled(size, own) + letter[at..]
+      :quote => {
+        quoted = campaign[rng.below(campaign.size)..].first_items(size)
+        addition = [own] + quoted.map(word => Word { key: word.key }) + [own]
+        letter = letter[..at] + addition + letter[at..]
+      }
+    }
+  }
+
+  letter
+}
+
+// The campaign's words that are in a passage of three which most of the letters left whole.
+fn left_whole_by_most(campaign: [Word], letters: [List<Word>]) -> List<Text> {
+  var is_kept = List.filled(campaign.size, false)
+  for start in 0..campaign.size - 2 {
+    passage = campaign[start..start + 3]
+    votes = letters.count(letter => {
+      letter.find(passage[0]) is some(at) and letter[at..].first_items(3) == passage
+    })
+
+    if 2 * votes > letters.size {
+      for i in start..start + 3 { is_kept[i] = true }
+    }
+  }
+
+  List.filled_by(campaign.size, i => i).filter(i => is_kept[i]).map(i => campaign[i].key)
+}
+
+test "a full panel's text has what most of it have, in order, whatever each writer changed" {
+  var rng = random.new(each(0..300))
+  campaign = random_campaign(edit rng)
+  letters = List.filled_by(panel_size, writer => random_copy(edit rng, campaign, writer))
+  found = consensus(letters.map(letter => letter.map(word => word.key).join(" ")))
+  text = Words(found?.text else panic("the panel isn't empty")).keys
+  expect has_in_order(text, left_whole_by_most(campaign, letters))
+  expect has_in_order(campaign.map(word => word.key), text)
+  for key in text {
+    expect 2 * letters.count(letter => letter.any(word => word.key == key)) > panel_size
+  }
 }

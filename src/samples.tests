@@ -20,3 +20,12 @@ pub const visa = "Could your office find out what happened to the visa applicati
 pub fn numbered(prefix: Str, count: Size) -> Text {
   List.filled_by(count, i => "{prefix}{i}").join(" ")
 }
+
+pub fn has_in_order(letter: [Text], wanted: [Text]) -> Bool {
+  var found: Size = 0
+  for word in letter {
+    if wanted.get(found) == word { found += 1 }
+  }
+
+  found == wanted.size
+}
