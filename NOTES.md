@@ -16,6 +16,7 @@
 10. While either campaign of a split has five writers or fewer, the text of its new bundle handouts has only words of its latest split handout's text, in order.
 11. A bundle's reply never closes a letter that adds more words than its `review_over`.
 12. An accepted reply makes the same messages with `review_over` as it would without.
+13. A full panel's text has every passage of three words or more that most of the panel have in the same place, and no word that only half of them or fewer have.
 
 A campaign's writers, and their first letters, are always those on its panel. A letter's added text is counted against the handout that answers it.
 
@@ -37,7 +38,8 @@ A campaign's writers, and their first letters, are always those on its panel. A 
 - Whether a handout's text is shortened goes by the campaign's panel when the handout is first collected. A first letter shortens it even if it's closed or in review, and a later letter only if it's in the handout. Shortening has no effect on which campaign a letter joins.
 - A shortened text has its remaining passages as they were written, with one space between them. It's empty if no word remains.
 - Until a campaign has 15 writers, a sentence that's mostly a writer's own, with at least three words of theirs, has no say in the representative text. So a phrase that two questions share by chance counts as added in both. A sentence of the campaign's is left out too, while half of its writers have buried it in their own words. A sentence ends at a full stop, a question or exclamation mark, or a blank line.
-- A phrase that a writer quotes from the campaign counts as added. If the same words come just before and just after an addition, the representative text has them once.
+- A phrase that a writer quotes from the campaign counts as added. If the same words end one passage of the representative text and begin the next, it has them once, provided that some letter does.
+- Each passage of a representative text is written as in the shortest letter on the panel that has it.
 - A handout keeps the threshold and the representative text that it was collected with, and its reviews are marked against that text. A new `--answer-days` applies only to new letters.
 - Of two tasks that are due on the same day, the one with the lower number goes first.
 - While a bundle is held, the letters that join it wait, and no other drafter gets them.

@@ -130,10 +130,8 @@ fn has_place_for(state: State, panel: [Reference], writer: Writer) -> Bool {
   panel.size < panel_size and not panel.any(member => state.letter(member).writer == writer)
 }
 
-// A lone letter is the text just as it was written, as it is when it begins a campaign.
 fn text_of(state: State, panel: [Reference]) -> Text {
   texts = panel.map(member => Text(state.text(member)))
-  if texts is [only] { return only }
   representative.consensus(texts)?.text else panic("a panel isn't empty")
 }
 

@@ -1,5 +1,5 @@
 // Finds the passages that more than half of some letters have.
-import ./runs { Run }
+import ./runs { Run, Stretch }
 import ./suffixes
 
 // A letter's runs in order, with none for each that has no say.
@@ -7,6 +7,16 @@ pub type Ballot = List<Run?>
 
 // Some consecutive runs, and where they start in each letter that has them all.
 pub data Passage { size: Size, starts: List<Size?> }
+
+// The letters that have the passage, and where.
+pub fn Passage.copies(self) -> List<(Size, Stretch)> {
+  var found = List<(Size, Stretch)>()
+  for letter, each in @starts {
+    if each is some(start) { found.push((letter, Stretch { start, end: start + @size })) }
+  }
+
+  found
+}
 
 data Position { letter: Size, run: Size }
 

@@ -2,19 +2,13 @@
 //
 // It can't simply be the first letter. If that had a personal question, the question would pass
 // for part of the campaign, and would never be reviewed.
-import ./runs { Run, run_length }
+import ./majority { Ballot, Passage }
+import ./outline
+import ./runs { Run, run_length, Stretch }
 import ./words { Words }
 
 // The representative text is settled once this many writers have had a say in it.
 pub const panel_size = 15
-
-// The positions of some consecutive runs.
-data Stretch { start: Size, end: Size }
-
-// The positions of the words that those runs have, from the first to just past the last.
-fn Stretch.words_in(self, text: Words) -> (Size, Size) {
-  (max(@start + 1 - run_length, 0), min(@end, text.keys.size))
-}
 
 // `is_close` says whether each of the letters is a close match for the text.
 pub data Consensus { text: Text, is_close: List<Bool> }
@@ -35,27 +29,65 @@ fn is_close_match(a: Str, b: Str) -> Bool {
   runs.closeness(runs.of(Words(a).keys), runs.of(Words(b).keys)) is not none
 }
 
-// Finds what more than half of the letters have in common, however little that is, as the most
-// typical one wrote it. Returns none if there are no letters.
+// Finds what more than half of the letters have in common, however little that is, and even if no
+// one letter has it all. Returns none if there are no letters.
 pub fn consensus(letters: [Text]) -> Consensus? {
+  if letters.is_empty() { return none }
   texts = letters.map(letter => Words(letter))
-  run_lists = texts.map(text => runs.in_order(text.keys))
-  run_sets = run_lists.map(list => Set.of(list))
-  var common = majority_runs(run_lists)
 
-  // Most of a few writers may use a phrase by chance, such as "I would like to know". If most of a
-  // full panel do, the campaign has prompted it.
-  if letters.size < panel_size {
-    common = majority_runs(texts.map(text => runs_outside_own_sentences(text, common)))
+  // A lone letter is the text just as it was written, as it is when it begins a campaign.
+  text = if letters is [only] { only } else { written_out(outline.of(ballots(texts)), texts) }
+  text_runs = runs.of(Words(text).keys)
+  is_close = texts.map(each => runs.closeness(runs.of(each.keys), text_runs) is not none)
+  Consensus { text, is_close }
+}
+
+// Joins the passages, each as the shortest letter that has it wrote it.
+fn written_out(passages: [Passage], texts: [Words]) -> Text {
+  var text = "", last_word_at: Size = 0
+  for i, passage in passages {
+    (letter, stretch) = passage.copies().min_by(((each, _)) => texts[each].keys.size)
+      else panic("most of the letters have a passage")
+    source = texts[letter]
+    (first, end) = stretch.words_among(source.keys.size)
+    shared = if i == 0 { 0 } else { overlap(passages[i - 1], passage, texts) }
+    if shared > 0 {
+      // Changing letters at a word that both have keeps the spacing on each side of it.
+      text.truncate(last_word_at)
+      text.add(source.passage(first + shared - 1, end))
+    } else {
+      if i > 0 { text.add(" ") }
+      text.add(source.passage(first, end))
+    }
+
+    last_word_at = text.size - source.passage(end - 1, end).size
   }
 
-  typical = try run_sets.find_min_by(set => (-set.count(run => common.has(run)), set.size))
+  text
+}
 
-  // Closing a gap restores the runs that cross it, and only then is a quotation of those a repeat.
-  draft = without_own_words(texts[typical], common)
-  text = without_own_words(Words(draft), common)
-  text_runs = runs.of(Words(text).keys)
-  Consensus { text, is_close: run_sets.map(set => runs.closeness(set, text_runs) is not none) }
+// The most words that are both the end of `first` and the start of `second` in any one letter.
+fn overlap(first: Passage, second: Passage, texts: [Words]) -> Size {
+  var most: Size = 0
+  for (letter, earlier) in first.copies() {
+    if second.starts[letter] is some(start) and start > earlier.start {
+      word_count = texts[letter].keys.size
+      later = Stretch { start, end: start + second.size }
+      most = max(most, earlier.words_among(word_count).1 - later.words_among(word_count).0)
+    }
+  }
+
+  most
+}
+
+// Most of a few writers may use a phrase by chance, such as "I would like to know". If most of a
+// full panel do, the campaign has prompted it.
+fn ballots(texts: [Words]) -> List<Ballot> {
+  run_lists = texts.map(text => runs.in_order(text.keys))
+  if texts.size >= panel_size { return run_lists.map(list => list.map(run => some(run))) }
+
+  common = majority_runs(run_lists)
+  texts.map(text => runs_outside_own_sentences(text, common))
 }
 
 // The runs that more than half of the letters have, each with how many times they have it.
@@ -78,40 +110,26 @@ fn majority_runs(run_lists: [List<Run>]) -> Map<Run, Int> {
 }
 
 // A sentence is the writer's own if most of its words are, and there are enough of them for a run.
-fn runs_outside_own_sentences(text: Words, common: Map<Run, Int>) -> List<Run> {
+fn runs_outside_own_sentences(text: Words, common: Map<Run, Int>) -> Ballot {
   in_order = runs.in_order(text.keys)
   var is_own = List.filled(text.keys.size, true)
   for stretch in without_quotations(in_order, common) {
-    (first, end) = stretch.words_in(text)
+    (first, end) = stretch.words_among(text.keys.size)
     for i in first..end { is_own[i] = false }
   }
 
-  var outside = List<Run>(), next_run: Size = 0, start: Size = 0
+  var outside = in_order.map(run => some(run)), start: Size = 0
   for end in 1..=text.keys.size {
     if end < text.keys.size and not text.ends_sentence(end - 1) { continue }
     own = is_own[start..end].count(each => each)
     if 2 * own > end - start and own >= run_length {
-      if next_run < start { outside.extend(in_order[next_run..start]) }
-      next_run = end + run_length - 1
+      outside[start..end + run_length - 1].fill(none)
     }
 
     start = end
   }
 
-  outside + in_order[next_run..]
-}
-
-fn without_own_words(text: Words, common: Map<Run, Int>) -> Text {
-  var is_kept = List.filled(text.keys.size, false), kept = List<Text>()
-  for stretch in without_quotations(runs.in_order(text.keys), common) {
-    // An addition may end with the words that came before it, or start with those that follow it.
-    (first, end) = stretch.words_in(text)
-    start = first + overlap(kept, text.keys[first..end])
-    for i in start..end { is_kept[i] = true }
-    kept.extend(text.keys[start..end])
-  }
-
-  text.excerpt(is_kept)
+  outside
 }
 
 // Returns the stretches of common runs, in order. A personal question often borrows a phrase from
@@ -132,13 +150,4 @@ fn without_quotations(in_order: [Run], common: Map<Run, Int>) -> List<Stretch> {
   }
 
   kept.sorted_by(each => each.start)
-}
-
-// The most words that `first` ends with and `second` starts with.
-fn overlap(first: [Text], second: [Text]) -> Size {
-  for count in reverse 1..=min(first.size, second.size) {
-    if first.last_items(count) == second[..count] { return count }
-  }
-
-  0
 }

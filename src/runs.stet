@@ -27,6 +27,14 @@ pub fn in_order(words: [Text]) -> List<Run> {
   })
 }
 
+// The positions of some consecutive runs.
+pub data Stretch { start: Size, end: Size }
+
+// The positions of the words that those runs have, from the first to just past the last.
+pub fn Stretch.words_among(self, word_count: Size) -> (Size, Size) {
+  (max(@start + 1 - run_length, 0), min(@end, word_count))
+}
+
 pub fn of(words: [Text]) -> Set<Run> { Set.of(in_order(words)) }
 
 // Returns none unless the texts are a close match. Otherwise it's the share of all their runs that
