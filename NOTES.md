@@ -1,8 +1,5 @@
 # Notes
 
-## Open questions
-- Should a `review_over` that's above the office's threshold close the letters between the two? Its ticket says that a reply "closes the rest", but SPEC.md says that a letter above the threshold always gets individual review (rule 2). That rule is kept: the reply is accepted, and those letters still go to review. So `review_over` can only lower the line.
-
 ## Rules that must always hold
 1. A reply closes only the letters that were in the bundle when it was handed out.
 2. A letter with added text above the office's threshold always gets individual review, in a task of its own, with its original due date.
