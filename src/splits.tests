@@ -246,6 +246,21 @@ test "letters that have nothing in common can be split off together, and count i
   expect desk.submit("c", start).task == TaskId(1)
 }
 
+test "a signed copy of a very long letter joins its own side of a split" {
+  var desk = Desk {}
+  (body, signature) = (numbered("w", 8_000), "Ann Smith, 12 Harbour Road")
+  desk.submit_copies(15, "{keep} {body}")
+  desk.submit_copies(15, "{stop} {body}")
+  whole = desk.collect("dana")
+  _ = desk.split_by(whole, "stop the Gull")
+  _ = desk.reply(whole)
+
+  expect desk.submit("against", "{stop} {body} {signature}").task == TaskId(2)
+  expect desk.submit("for", "{keep} {body} {signature}").task == TaskId(1)
+  expect desk.collect("dana").added_words["for"] == 5
+  expect desk.collect("eli").added_words["against"] == 5
+}
+
 // The texts are long and differ in one word, so most of their sketches are the same.
 test "a copy joins the closest of the many campaigns that were split from one" {
   var desk = Desk {}
