@@ -95,10 +95,14 @@ fn Model.closest_bundle(self, campaign: Int, addition: Addition) -> Text {
   if names.size <= 1 { return "{campaign}" }
 
   own = triples(text_of(campaign, addition))
-  names.sorted_by(name => {
+  var closest = names[0], best = (0, 1)
+  for name in names {
     theirs = triples(text_of(campaign, @bundles[name].addition()))
-    -1_000 * own.intersection(theirs).size / own.union(theirs).size
-  })[0]
+    (common, all) = (own.intersection(theirs).size, own.union(theirs).size)
+    if common * best.1 > best.0 * all { (closest, best) = (name, (common, all)) }
+  }
+
+  closest
 }
 
 fn triples(text: Str) -> Set<Text> {

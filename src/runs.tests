@@ -35,3 +35,23 @@ test "closeness is the same in both directions" (a: List<u8>, b: List<u8>) {
   (first, second) = (Set.of(a.map(n => Run(n % 8))), Set.of(b.map(n => Run(n % 8))))
   expect closeness(first, second) == closeness(second, first)
 }
+
+type Few = Int where 0 <= it <= 4
+
+// A campaign lacks some of a letter's runs, and has some others.
+data Variation { lacks: Few, adds: Few }
+
+test "of two texts, one is closer just if it has a larger share of runs in common, at any size" (
+  first: Variation,
+  second: Variation,
+) {
+  size = each(20, 300, 8_000)
+  letter = Set.of(List.filled_by(size, i => Run(i)))
+  found = [first, second].map(each => {
+    campaign = List.filled_by(size - each.lacks + each.adds, i => Run(i + each.lacks))
+    closeness(letter, Set.of(campaign)) else panic("the texts are a close match")
+  })
+
+  lead = (size - first.lacks) * (size + second.adds) - (size - second.lacks) * (size + first.adds)
+  expect (found[0] > found[1]) == (lead > 0) and (found[0] == found[1]) == (lead == 0)
+}
