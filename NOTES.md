@@ -28,7 +28,7 @@ A campaign's writers, and their first letters, are always those on its panel. A 
 - A letter that's like no other is a bundle of one. Its whole text is the representative text, so the drafter's reply is its individual review, and closes it.
 - Case, spacing and punctuation are ignored when words are compared, and accents aren't. Each emoji is a word, and so is each character of a script that has no spaces, such as Chinese, Japanese, Thai or Javanese.
 - Added words are totaled over a letter, and omitted ones aren't subtracted. A moved passage counts as added, and so do one or two unchanged words between two changes.
-- A letter joins the closest campaign that it matches, or the older of two that are as close. Only a split moves it to another, and campaigns never merge.
+- A letter joins the closest campaign that it matches, by the share of all their runs that the two have in common, and the older only on an exact tie. A run counts once however often it comes, so two texts with the same runs in another order are tied. Only a split moves a letter to another campaign, and campaigns never merge.
 - The search for a match samples each campaign's runs, so it can miss a marginal one. It can also miss a short campaign that still has one writer, if dozens of longer letters have quoted it since. The letter then begins its own bundle.
 - A campaign is remembered after its letters are closed, so a later copy reopens the same task, and its earlier writers keep their say in the text.
 - Two letters are from the same writer only if `writer` is exactly the same. A writer has one vote in a representative text, however many copies they send. A free place on a panel goes to the next letter that's submitted by a writer who isn't on it, whenever that was received.

@@ -40,13 +40,13 @@ pub fn join_or_begin(
 
 // The closest comes first, and of two that are as close, the older.
 fn close_matches(state: State, letter_runs: Set<Run>) -> List<TaskId> {
-  var matches = List<(Int, TaskId)>()
+  var matches = List<(F64, TaskId)>()
   for id in candidates(state, letter_runs) {
     campaign_runs = runs.of(Words(state.representative(id)).keys)
-    if runs.closeness(letter_runs, campaign_runs) is some(share) { matches.push((-share, id)) }
+    if runs.closeness(letter_runs, campaign_runs) is some(share) { matches.push((share, id)) }
   }
 
-  matches.sorted().map(((_, id)) => id)
+  matches.sorted_by(((share, id)) => (-share, id)).map(((_, id)) => id)
 }
 
 // The campaigns whose sketches have the most runs of the letter, and then the fewest others.

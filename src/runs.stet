@@ -38,13 +38,13 @@ pub fn Stretch.words_among(self, word_count: Size) -> (Size, Size) {
 pub fn of(words: [Text]) -> Set<Run> { Set.of(in_order(words)) }
 
 // Returns none unless the texts are a close match. Otherwise it's the share of all their runs that
-// they have in common, in thousandths.
-pub fn closeness(a: Set<Run>, b: Set<Run>) -> Int? {
+// they have in common. The counts are far too small for two different shares to round to one F64.
+pub fn closeness(a: Set<Run>, b: Set<Run>) -> F64? {
   common = a.count(run => b.has(run))
   is_close = common > 0
     and 100 * common >= min_percent_of_shorter * min(a.size, b.size)
     and 100 * common >= min_percent_of_longer * max(a.size, b.size)
-  if is_close { 1_000 * common / (a.size + b.size - common) } else { none }
+  if is_close { F64(common) / F64(a.size + b.size - common) } else { none }
 }
 
 // A small sample of a text's runs, for an index. The lowest hashes are as good as a random choice,

@@ -1,10 +1,10 @@
 import ./samples { ferry, numbered, parks, pension }
 import ./words { Words }
 
-fn compare(a: Str, b: Str) -> Int? { closeness(of(Words(a).keys), of(Words(b).keys)) }
+fn compare(a: Str, b: Str) -> F64? { closeness(of(Words(a).keys), of(Words(b).keys)) }
 
 test "a copy matches despite small edits or a personal addition" {
-  expect compare(ferry, ferry.upper_ascii().replace("\n", "  ")) == 1_000
+  expect compare(ferry, ferry.upper_ascii().replace("\n", "  ")) == 1.0
   expect compare(ferry, ferry.replace("winter", "January").replace("Please", "")) is not none
   expect compare(ferry, "{pension} {ferry}") is not none
 }
@@ -20,7 +20,7 @@ test "the same words in another order don't match" {
 
 test "a text with no words matches nothing, and one with a single word matches itself" {
   expect compare("???", "???") is none
-  expect compare("No!", "no") == 1_000
+  expect compare("No!", "no") == 1.0
 }
 
 test "a match takes 60% of the shorter text's runs, and 30% of the longer one's" {
