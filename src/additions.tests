@@ -2,6 +2,7 @@
 import ./desk { Desk }
 import ./passages { Difference }
 import ./state { Receipt }
+import ./words { Words }
 
 const plain: Text =
   "Please keep the Gull Island ferry running all winter. It is our only link to the mainland."
@@ -25,4 +26,52 @@ test "it takes no word from a few writers' text" {
   handout = desk.collect("dana")
   expect handout.representative == plain and handout.added_words.values() == [0, 0, 0, 0, 12]
   expect desk.reply(handout, review_over: 0) == Receipt { messages: 5, closed: 4, reviews: 1 }
+}
+
+// ## Any addition
+
+fn expect_only_added(original: [Text], letter: [Text]) {
+  (text, written) = (Words(original.join(" ")), Words(letter.join(" ")))
+  expect passages.added_words(text, written) == letter.size - original.size
+  expect passages.differences(text, written).all(each => each.omitted.is_empty())
+
+  // The other way around, the same words are cut.
+  expect passages.added_words(written, text) == 0
+}
+
+// With so few words, a passage nearly always borrows from its text.
+type Word = red | green | blue | black
+type Passage = List<Word> where it.size <= 30
+
+test "one passage counts just its own words, whatever they are and wherever it's put" (
+  before: Passage,
+  passage: Passage,
+  after: Passage,
+) {
+  times = each(1, 200)  // The library's diff takes shortcuts above 500 changes.
+  expect_only_added(
+    (before + after).map(word => Text(word.name)),
+    (before + List.filled(times, passage).flat_map(each => each) + after).map(
+      word => Text(word.name)
+    ),
+  )
+}
+
+// It's three words or more from each end, since fewer between two changes count as added.
+type Place = Size where 3 <= it <= 13
+type Position = Size where it <= 16
+type Length = Size where it <= 5
+type Quotations = List<(Position, Length)> where it.size <= 4
+
+test "so does a question that quotes the campaign, in a copy that's also greeted or signed" (
+  quotations: Quotations,
+  at: Place,
+) {
+  body = List.filled_by(16, i => "c{i}")
+  greeting = List.filled(each(0, 2), Text("hello"))
+  signature = List.filled(each(0, 3), Text("ann"))
+  asked = quotations.flat_map(((start, size)) => body[start..].first_items(size) + ["why"])
+  expect_only_added(body, greeting + body[..at] + asked + body[at..] + signature)
+  expect_only_added(body, greeting + asked + body + signature)
+  expect_only_added(body, greeting + body + asked + signature)
 }
