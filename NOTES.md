@@ -14,6 +14,7 @@
 11. A bundle's reply never closes a letter that adds more words than its `review_over`.
 12. An accepted reply makes the same messages with `review_over` as it would without.
 13. A full panel's text has every passage of three words or more that most of the panel have in the same place, and no word that only half of them or fewer have.
+14. A letter that's its handout's text with one passage put in, anywhere, counts just that passage's words, and has nothing marked as omitted.
 
 A campaign's writers, and their first letters, are always those on its panel. A letter's added text is counted against the handout that answers it.
 
@@ -28,6 +29,7 @@ A campaign's writers, and their first letters, are always those on its panel. A 
 - A letter that's like no other is a bundle of one. Its whole text is the representative text, so the drafter's reply is its individual review, and closes it.
 - Case, spacing and punctuation are ignored when words are compared, and accents aren't. Each emoji is a word, and so is each character of a script that has no spaces, such as Chinese, Japanese, Thai or Javanese.
 - Added words are totaled over a letter, and omitted ones aren't subtracted. A moved passage counts as added, and so do one or two unchanged words between two changes.
+- If an addition begins with the same words as the text that follows it, its mark can start after those words and end with the text's. Its count is the same.
 - A letter joins the closest campaign that it matches, by the share of all their runs that the two have in common, and the older only on an exact tie. A run counts once however often it comes, so two texts with the same runs in another order are tied. Only a split moves a letter to another campaign, and campaigns never merge.
 - The search for a match samples each campaign's runs, so it can miss a marginal one. It can also miss a short campaign that still has one writer, if dozens of longer letters have quoted it since. The letter then begins its own bundle.
 - A campaign is remembered after its letters are closed, so a later copy reopens the same task, and its earlier writers keep their say in the text.

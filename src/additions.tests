@@ -19,6 +19,12 @@ test "an opening question is marked in one piece, and nothing is marked as omitt
   expect desk.reply(handout) == Receipt { messages: 7, closed: 7, reviews: 0 }
 }
 
+test "it's in one piece in a signed copy too, even if it quotes the opening words" {
+  asked = each(question, "Will you please keep the Gull Island clinic?")
+  marks = passages.differences(Words(plain), Words("{asked} {plain} Ann Lee"))
+  expect marks.map(mark => "-{mark.omitted} +{mark.added}") == ["- +{asked}", "- +Ann Lee"]
+}
+
 test "it takes no word from a few writers' text" {
   var desk = Desk {}
   desk.submit_copies(4, plain)

@@ -2,9 +2,8 @@
 //
 // Runs of words find a letter's campaign, but this takes a diff. A letter that swaps "support" and
 // "oppose" between two sentences may have no new run at all.
-import diff
 import json { Json }
-import ./runs { run_length }
+import ./alignment { Unchanged }
 import ./words { Words }
 
 // At byte `at` of the representative text, the letter has `added` in place of `omitted`. One of the
@@ -60,18 +59,24 @@ fn edits(original: [Text], letter: [Text]) -> List<Edit> {
   claim added_in(result) >= new_words(original, letter)
   claim letter.size - original.size <= added_in(result) <= letter.size
 
+  whole = Edit {
+    omitted: Range { start: 0, end: original.size },
+    added: Range { start: 0, end: letter.size },
+  }
+
+  // One passage that's put in or cut needs no diff, which may not be the shortest if it's long.
+  only = trimmed(whole, original, letter) else return []
+  if only.omitted.is_empty() or only.added.is_empty() { return [only] }
+
   var found = List<Edit>(), original_at: Size = 0, letter_at: Size = 0
-  for stretch in diff.items(original, letter).chunks_by(change => change is :same(_, _)) {
+  for stretch in alignment.unchanged(original, letter) {
     invariant original_at <= original.size and letter_at <= letter.size
     invariant added_in(found) >= new_words(original, letter[..letter_at])
     invariant letter_at - original_at <= added_in(found) <= letter_at
 
-    // A stray "the" or "of the" in a rewritten paragraph is the writer's own, and has to count.
-    :same(original_start, letter_start) = stretch[0] else continue
-    if stretch.size < run_length { continue }
-
-    // The library's diff isn't proved, so a stretch is only taken as unchanged if it really is.
-    (original_end, letter_end) = (original_start + stretch.size, letter_start + stretch.size)
+    // The alignment isn't proved, so a stretch is only taken as unchanged if it really is.
+    Unchanged { original_start, letter_start, size } = stretch
+    (original_end, letter_end) = (original_start + size, letter_start + size)
     is_unchanged = original_at <= original_start
       and letter_at <= letter_start
       and original[original_start..original_end] == letter[letter_start..letter_end]
