@@ -87,3 +87,16 @@ test "a copy finds a campaign that has two writers, whatever came before them or
   expect desk.submit("cy", "{campaign} Cy Fox").task == id
   expect desk.submit("di", campaign).task == id
 }
+
+test "unrelated letters with the same sign-off don't keep a copy out" {
+  var desk = Desk {}
+  slogan = "Please keep the Gull Island ferry running all winter."
+  sign_off = "Thank you for your time, and I look forward to your reply."
+  unrelated = each(8, 200)
+  desk.submit_copies(20, slogan)
+  desk.submit_all(List.filled_by(unrelated, i => "{numbered("a{i}b", 10)}. {sign_off}"))
+  expect desk.state.task_count == 1 + unrelated
+
+  expect desk.submit("zoe", "{slogan} {sign_off}").task == TaskId(1)
+  expect desk.collect("dana").added_words["zoe"] == 12
+}
