@@ -1,3 +1,4 @@
+import random
 import ./desk { Desk }
 import ./samples { ferry, numbered, parks, pension, visa }
 
@@ -99,4 +100,35 @@ test "unrelated letters with the same sign-off don't keep a copy out" {
 
   expect desk.submit("zoe", "{slogan} {sign_off}").task == TaskId(1)
   expect desk.collect("dana").added_words["zoe"] == 12
+}
+
+// The campaign that comparing a letter with every one of them would choose.
+fn closest_of_all(state: State, letter: Str) -> TaskId? {
+  own = runs.of(Words(letter).keys)
+  matches = state.campaigns.all().keys().filter_map(id => {
+    runs.closeness(own, runs.of(Words(state.representative(id)).keys)).map(share => (share, id))
+  })
+
+  matches.min_by(((share, id)) => (-share, id)).map(((_, id)) => id)
+}
+
+test "the search finds a copy's campaign, whatever crowds share the rest of its words" {
+  var rng = random.new(each(0..100)), desk = Desk {}
+  size = 5 + rng.below(40)
+  desk.submit_copies([1, 2, 15][rng.below(3)], numbered("c", size))
+
+  // The copy may be cut short, and ends with the sign-offs of one or two crowds.
+  var letter = numbered("c", size - rng.below(size / 3))
+  for crowd in 0..=rng.below(2) {
+    length = 3 + rng.below(size)
+    sign_off = numbered("thanks{crowd}x", length)
+    letter.add(" {sign_off}")
+    desk.submit_all(List.filled_by(rng.below(50), i => {
+      "{numbered("w{crowd}x{i}x", length - rng.below(length / 3))} {sign_off}"
+    }))
+  }
+
+  if closest_of_all(desk.state, letter) == TaskId(1) {
+    expect close_matches(desk.state, runs.of(Words(letter).keys)).first() == TaskId(1)
+  }
 }
