@@ -49,30 +49,53 @@ fn close_matches(state: State, letter_runs: Set<Run>) -> List<TaskId> {
   matches.sorted_by(((share, id)) => (-share, id)).map(((_, id)) => id)
 }
 
-// The campaigns whose sketches have the most runs of the letter, and then the fewest others.
-fn candidates(state: State, letter_runs: Set<Run>) -> List<TaskId> {
-  var hits = Map<TaskId, Int>()
-  for run in letter_runs {
+// A campaign whose sketch has `hits` of a letter's runs.
+data Candidate { id: TaskId, hits: Int, sketch_size: Size }
+
+fn Candidate.rank(self) -> (F64, TaskId) { (-F64(@hits) / F64(@sketch_size), @id) }
+
+// A match has 30% of a campaign's runs or more, so it very seldom has under an eighth of a sketch.
+fn Candidate.is_likely(self) -> Bool { 8 * @hits >= @sketch_size }
+
+// The campaigns that are worth comparing with a letter in full.
+fn candidates(state: State, letter_runs: Set<Run>) -> Set<TaskId> {
+  by_run = letter_runs.map(run => {
     // Personal letters that quote a campaign each begin their own, and mustn't crowd it out.
     largest_first = state.campaigns.all_by(it => it.run).under(run).reversed()
-    for id in largest_first.limit(max_campaigns_per_run).keys() { hits.increment(id) }
-  }
-
-  ranked = hits.map((id, count) => {
-    sketch_size = state.campaigns.read(id, campaign => campaign.sketch.size)
-      else panic("the id came from this table's index")
-    (-count, sketch_size, id)
+    largest_first.limit(max_campaigns_per_run).keys()
   })
 
-  // Campaigns that were split from one may differ by a word, which their sketches seldom show.
-  var found = List<TaskId>()
-  for place, (_, sketch_size, id) in ranked.sorted() {
-    if place < max_candidates or (2 * hits[id] > sketch_size and state.split_texts.has(id)) {
-      found.push(id)
+  var hits = Map<TaskId, Int>()
+  for id in by_run.flat_map(ids => ids) { hits.increment(id) }
+  all = Map.of(hits.keys(), id => {
+    (id, Candidate { id, hits: hits[id], sketch_size: sketch_size(state, id) })
+  })
+
+  // Each run has its own places, so letters that share a sign-off only compete with each other.
+  var found = Set<TaskId>(), unlikely = Set<TaskId>()
+  for ids in by_run {
+    for id in best_of(ids, all) {
+      if all[id].is_likely() { found.add(id) } else { unlikely.add(id) }
     }
   }
 
+  found.extend(best_of(unlikely.keys(), all))
+
+  // Campaigns that were split from one may differ by a word, which their sketches seldom show.
+  for id, each in all {
+    if each.is_likely() and state.split_texts.has(id) { found.add(id) }
+  }
+
   found
+}
+
+fn best_of(ids: [TaskId], all: Map<TaskId, Candidate>) -> List<TaskId> {
+  copy ids.sorted_by(id => all[id].rank()).first_items(max_candidates)
+}
+
+fn sketch_size(state: State, id: TaskId) -> Size {
+  state.campaigns.read(id, campaign => campaign.sketch.size)
+    else panic("the id came from this table's index")
 }
 
 // Returns false if the letter and the campaign's panel have too little in common.
