@@ -132,3 +132,13 @@ test "the search finds a copy's campaign, whatever crowds share the rest of its 
     expect close_matches(desk.state, runs.of(Words(letter).keys)).first() == TaskId(1)
   }
 }
+
+test "a copy with another kind of apostrophe joins the campaign, and adds nothing" {
+  var desk = Desk {}
+  text = "Please don't stop the Gull Island ferry. It's our only link, and we can't do without it."
+  desk.submit_copies(20, text)
+  desk.submit_all(["‘", "´", "`"].map(mark => text.replace("'", mark)))
+  handout = desk.collect("dana")
+  expect desk.state.task_count == 1 and handout.added_words.values() == List.filled(23, 0)
+  expect desk.reply(handout, review_over: 0).closed == 23
+}
