@@ -5,6 +5,18 @@ test "case, spacing and punctuation make no difference" {
   expect Words("?! -- ...").keys.is_empty()
 }
 
+// What keyboards, word processors and scanners put for an apostrophe.
+const apostrophes: List<Text> = ["'", "’", "‘", "‛", "ʼ", "´", "`", "′", "＇"]
+
+test "an apostrophe makes no difference, however it's typed and wherever it is" (
+  before: Text,
+  after: Text,
+) {
+  (mark, (left, right)) = (apostrophes[each(0..apostrophes.size)], each(("", ""), ("n", "t")))
+  expect Words("{before}{left}{mark}{right}{after}").keys
+    == Words("{before}{left}'{right}{after}").keys
+}
+
 test "an accent counts, but not the way that it was typed" {
   expect Words("QUE\u{301}BEC\u{a0}re\u{ad}forme").keys == ["québec", "reforme"]
   expect Words("où").keys != Words("ou").keys
