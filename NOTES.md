@@ -27,7 +27,7 @@ A campaign's writers, and their first letters, are always those on its panel. A 
 - The office has 30 calendar days to answer, by default. Weekends and holidays aren't considered.
 - Letters and replies are kept for ever.
 - A letter that's like no other is a bundle of one. Its whole text is the representative text, so the drafter's reply is its individual review, and closes it.
-- Case, spacing and punctuation are ignored when words are compared, and accents aren't. Each emoji is a word, and so is each character of a script that has no spaces, such as Chinese, Japanese, Thai or Javanese.
+- Case, spacing and punctuation are ignored when words are compared, and accents aren't. An apostrophe doesn't divide a word, whether it's typed as ', ’, ‘, ‛, ʼ, ´, ′, ＇ or a backtick. Each emoji is a word, and so is each character of a script that has no spaces, such as Chinese, Japanese, Thai or Javanese.
 - Added words are totaled over a letter, and omitted ones aren't subtracted. A moved passage counts as added, and so do one or two unchanged words between two changes.
 - If an addition begins with the same words as the text that follows it, its mark can start after those words and end with the text's. Its count is the same.
 - A letter joins the closest campaign that it matches, by the share of all their runs that the two have in common, and the older only on an exact tie. A run counts once however often it comes, so two texts with the same runs in another order are tied. Only a split moves a letter to another campaign, and campaigns never merge.

@@ -77,7 +77,7 @@ pub fn Words.ends_sentence(self, index: Size) -> Bool {
 
 fn kind_of(c: Char) -> CharKind {
   if c is 'a'..='z' | 'A'..='Z' | '0'..='9' { return :letter }
-  if c is '\'' | '’' | 'ʼ' { return :silent }
+  if c is '\'' | '’' | '‘' | '‛' | 'ʼ' | '´' | '`' | '′' | '＇' { return :silent }
   if c.is_space() { return :space }
   if Int(c) < 128 { return :punctuation }
   if unicode.is_default_ignorable(c) { return :silent }
