@@ -159,6 +159,8 @@ fn text_of(state: State, panel: [Reference]) -> Text {
 }
 
 fn save(edit state: State, id: TaskId, panel: List<Reference>, text: Str) {
-  state.campaigns.put(id, Campaign { panel, sketch: runs.sketch(runs.of(Words(text).keys)) })
+  state.campaigns.put(id, Campaign { panel, sketch: sketch_of(text) })
   state.representatives.put(id, text)
 }
+
+pub fn sketch_of(text: Str) -> List<Run> { runs.sketch(runs.of(Words(text).keys)) }

@@ -10,6 +10,7 @@ import ./office { AnswerDays, HandoutLetters, Office, Threshold }
 import ./staff { Staff }
 import ./state { database }
 import ./talk
+import ./upgrade
 
 // A work queue that bundles campaign letters.
 data Options is cli.Cli {
@@ -50,6 +51,7 @@ fn main() {
   people = staff.from_env()
   folder: Path = options.data?.path() else "data"
   with saved_state.Store = saved_state_disk.open_in(database, folder) {
+    upgrade.refresh_sketches()
     database.upkeep().run(() => run_listener(options.listen, people, office))
   }
 }

@@ -2,7 +2,11 @@
 import json
 import tasks
 import time
+import server/rules
 import server/scenarios { power_loss, start, write_bytes }
+import ./campaigns
+import ./desk { day, Desk }
+import ./intake { Submission }
 import ./samples { ferry, parks, pension }
 import ./schedule
 
@@ -16,14 +20,18 @@ const roles: List<(Text, Text)> = [
 
 fn with_server(scenario: fn()) { with_options([], scenario) }
 
-fn with_options(options: [Str], scenario: fn()) {
-  settings: List<Str> = [
+fn settings_with(options: [Str]) -> List<Str> {
+  usual: List<Str> = [
     "--listen",
     "127.0.0.1:8090",
     "MAILROOM_TOKENS=mailroom:the-token-of-mailroom",
     "DRAFTER_TOKENS=dana:the-token-of-dana,eli:the-token-of-eli",
   ]
-  scenarios.run(main, settings: settings + options, () => {
+  usual + options
+}
+
+fn with_options(options: [Str], scenario: fn()) {
+  scenarios.run(main, settings: settings_with(options), () => {
     sign_in_all()
     scenario()
   })
@@ -607,5 +615,32 @@ test "when replies that differ only in review_over race, just one of them takes 
     }
 
     expect waiting_messages().size == 6
+  })
+}
+
+// Saves a campaign as a release did in which ‘ divided words.
+fn save_earlier_campaign(text: Str) {
+  with saved_state.Store = saved_state_disk.open_in(database, "data") {
+    database.change(rules.no_caller(), (state, _) => {
+      letter = Submission { reference: "L1", writer: "ann", text, received: none }
+      id = intake.submit(edit state, letter, Desk {}.office, day(0)).task
+      sketch = campaigns.sketch_of(text.replace("‘", " "))
+      _ = state.campaigns.update(id, campaign => { campaign.sketch = sketch })
+    })
+
+    database.close()
+  }
+}
+
+fn main_on_earlier_data() -> u8 {
+  save_earlier_campaign("Don‘t! It‘s ours, isn‘t it? Don‘t!") catch _ { panic("the disk works") }
+  main()
+}
+
+test "a campaign that was saved when its apostrophes divided words still gets its copies" {
+  scenarios.run(main_on_earlier_data, settings: settings_with([]), () => {
+    sign_in_all()
+    expect member(submit("L2", "Don't! It's ours, isn't it? Don't!"), "task") == "1"
+    expect queued() == [(1, 2)]
   })
 }

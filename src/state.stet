@@ -102,6 +102,7 @@ pub type State {
   pub outbox: store.Table<MessageKey, Message> = store.Table(),
   pub splits: store.Table<SplitKey, Split, store.OnDisk> = store.Table(),
   pub readonly task_count: Int = 0,
+  pub words_version: Int = 1,  // The version of the words that the sketches were made from.
 }
 
 pub State is store.Tables

@@ -2,6 +2,10 @@
 // difference to a word.
 import unicode
 
+// Saved sketches are made from words, so raise this whenever a text's keys change. A split's saved
+// key depends on them too.
+pub const version = 2
+
 // Where a word is in its text, in bytes, with the punctuation that touches it.
 data Span { start: Size, end: Size }
 
