@@ -18,9 +18,20 @@ pub data SplitRequest is Json {
 
 // Two requests have the same key if one repeats the other. It has a digest because a list of
 // letters may be over half a megabyte. Keys are saved, so this mustn't change between releases.
-fn SplitRequest.key(self) -> SplitKey {
+fn SplitRequest.key(self) -> SplitKey { @key_with(@phrase.map(text => "2{Phrase(text).key}")) }
+
+// The key that version 1 of the words gave it, when these marks divided them. No new split by a
+// phrase has such a key, because of the "2" above.
+fn SplitRequest.earlier_key(self) -> SplitKey {
+  @key_with(@phrase.map(text => {
+    var divided = copy text
+    for mark in ["‘", "‛", "´", "`", "′", "＇"] { divided = divided.replace(mark, "-") }
+    Phrase(divided).key
+  }))
+}
+
+fn SplitRequest.key_with(self, words: Text?) -> SplitKey {
   references = @letters.map(named => Set.of(named).keys().sorted())
-  words = @phrase.map(text => Phrase(text).key)
   (@handout, codec.hex(sha256.sha256(json.encode((references, words)))))
 }
 
@@ -62,9 +73,8 @@ pub fn split(edit state: State, drafter: Str, request: SplitRequest) -> SplitRec
   claim if before.keeps_reviews_apart() { state.keeps_reviews_apart() }
 
   key = request.key()
-  if state.splits.get(key) is some(earlier) and earlier.drafter == drafter {
-    return earlier.receipt
-  }
+  saved = state.splits.get(key) else state.splits.get(request.earlier_key())
+  if saved is some(earlier) and earlier.drafter == drafter { return earlier.receipt }
 
   (task, handout) = handouts.held_by(state, drafter, request.handout)
   (moved, left) = partition(handout.added_words, chosen_letters(state, handout, request))
