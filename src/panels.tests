@@ -162,3 +162,26 @@ test "a full panel's text has what most of it have, in order, whatever each writ
     expect 2 * letters.count(letter => letter.any(word => word.key == key)) > panel_size
   }
 }
+
+// These repeat, end sentences, and meet with no space between them.
+table Piece | written: Str {
+  a         | "a "
+  b         | "B-"
+  stop      | "c. "
+  quoted    | "(d) "
+  han       | "养"
+  flag      | "🇨🇦"
+  dash      | " -- "
+}
+
+type Pieces = List<Piece> where it.size <= 30
+type Panel = List<Pieces> where 1 <= it.size <= panel_size
+
+test "a text has no word that only half of the panel have, however odd their letters are" (
+  panel: Panel,
+) {
+  letters = panel.map(pieces => pieces.map(piece => piece.written).join(""))
+  for key in Words(consensus(letters)?.text else panic("the panel isn't empty")).keys {
+    expect 2 * letters.count(letter => Words(letter).keys.has(key)) > letters.size
+  }
+}

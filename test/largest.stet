@@ -123,6 +123,20 @@ fn try_slowest_letters(port: net.Port, words: [Str; 2], writers: Size) {
   check(answer_all(port).closed == texts.size, "each long letter is closed")
 }
 
+// Each writer on the panel cuts a different 20 words out of every 300, from one of the longest
+// letters. Whole copies follow, and would go to review if the text lacked any of those.
+fn try_longest_cut_letters(port: net.Port) {
+  positions = List.filled_by(10_800, i => i)
+  texts = List.filled_by(clients, writer => {
+    positions.filter(i => i / 20 % 15 != writer % 15).map(i => "k{i}").join(" ")
+  })
+
+  submit_all(port, "cut", texts)
+  submit_all(port, "whole", List.filled(clients, numbered("k", positions.size)))
+  expected = Totals { messages: 2 * clients, closed: 2 * clients }
+  check(answer_all(port) == expected, "the text has every passage")
+}
+
 // A full handout has an added paragraph, and is moved by a phrase at the end of that. Then all but
 // six of its letters are moved again, by the longest references.
 fn try_largest_splits(port: net.Port) {
@@ -206,6 +220,7 @@ fn main() {
   try_largest_shortened_bundle(port)
   try_slowest_letters(port, ["a ", "b "], writers: 64)
   try_slowest_letters(port, ["c ", "d "], writers: 5)
+  try_longest_cut_letters(port)
   try_largest_splits(port)
   try_outbox(port)
   try_largest_reply(port)
