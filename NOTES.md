@@ -39,7 +39,7 @@ A campaign's writers, and their first letters, are always those on its panel. A 
 - Until a campaign has 15 writers, a sentence that's mostly a writer's own, with at least three words of theirs, has no say in the representative text. So a phrase that two questions share by chance counts as added in both. A sentence of the campaign's is left out too, while half of its writers have buried it in their own words. A sentence ends at a full stop, a question or exclamation mark, or a blank line.
 - A phrase that a writer quotes from the campaign counts as added. If the same words end one passage of the representative text and begin the next, it has them once, provided that some letter does.
 - Each passage of a representative text is written as in the shortest letter on the panel that has it.
-- A handout keeps the threshold and the representative text that it was collected with, and its reviews are marked against that text. A new `--answer-days` applies only to new letters.
+- A handout keeps the threshold, the representative text and the counts that it was collected with, and its reviews are marked against that text. A new `--answer-days` applies only to new letters.
 - Of two tasks that are due on the same day, the one with the lower number goes first.
 - While a bundle is held, the letters that join it wait, and no other drafter gets them.
 - A split fills the new panel from the moved letters, in the handout's order, with one letter for each writer. The old panel loses only its moved letters, and is filled in the same way from those left in the handout. Letters that wait outside the handout fill neither.
