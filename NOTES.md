@@ -1,5 +1,8 @@
 # Notes
 
+## Open questions
+- If a campaign repeats a sentence, and a writer cuts one copy of it and all that lies between the two, which place does their other copy have (rule 13)? For now it goes by the words around it, so when most of a panel cut beside a refrain, the text can have it too often or too seldom. README.md gives this as a limit.
+
 ## Rules that must always hold
 1. A reply closes only the letters that were in the bundle when it was handed out.
 2. A letter with added text above the office's threshold always gets individual review, in a task of its own, with its original due date.
