@@ -1,8 +1,5 @@
 # Notes
 
-## Open questions
-- If a campaign repeats a sentence, and a writer cuts one copy of it and all that lies between the two, which place does their other copy have (rule 13)? For now it goes by the words around it, so when most of a panel cut beside a refrain, the text can have it too often or too seldom. README.md gives this as a limit.
-
 ## Rules that must always hold
 1. A reply closes only the letters that were in the bundle when it was handed out.
 2. A letter with added text above the office's threshold always gets individual review, in a task of its own, with its original due date.
@@ -16,7 +13,7 @@
 10. While either campaign of a split has five writers or fewer, the text of its new bundle handouts has only words of its latest split handout's text, in order.
 11. A bundle's reply never closes a letter that adds more words than its `review_over`.
 12. An accepted reply makes the same messages with `review_over` as it would without.
-13. A full panel's text has every passage of three words or more that most of the panel have in the same place, and no word that only half of them or fewer have.
+13. A full panel's text has every passage of three words or more that most of the panel have in the same place, and no word that only half of them or fewer have. A repeat's place goes by the words around it.
 14. A letter that's its handout's text with one passage put in, anywhere, counts just that passage's words, and has nothing marked as omitted.
 
 A campaign's writers, and their first letters, are always those on its panel. A letter's added text is counted against the handout that answers it.
