@@ -23,10 +23,22 @@ pub fn day(number: Int) -> time.Date {
   time.Date { year: 2020, month: 1, day: 1 }.plus_days(number) else panic("no such date")
 }
 
+// A new desk with these references and texts, each received a day after the one before.
+pub fn desk_with(letters: [(Str, Str)]) -> Desk {
+  var desk = Desk {}
+  for i, (reference, text) in letters { _ = desk.submit(reference, text, received: i) }
+  desk
+}
+
 // The writer is the part of the reference before any dot, so "ann.2" is a second letter from Ann.
 pub fn Desk.submit(edit self, reference: Str, text: Str, received: Int = 0) -> Letter {
   submission = Submission { reference, writer: reference.cut('.').0, text, received: day(received) }
   intake.submit(edit @state, submission, @office, day(1_000))
+}
+
+// Submits the text under each of the references, which have spaces between them.
+pub fn Desk.submit_as(edit self, references: Str, text: Str, received: Int = 0) {
+  for reference in references.words() { _ = @submit(reference, text, received) }
 }
 
 // Each text is from a new writer, and a handout lists them in this order.

@@ -1,36 +1,24 @@
 // While a campaign has five writers or fewer, its handouts have a shortened representative text.
 import clock { FakeClock }
-import ./desk { day, Desk }
+import ./desk { day, Desk, desk_with }
 import ./handouts
 import ./letters { TaskId }
 import ./passages { Difference }
-import ./samples { ferry, has_in_order, numbered, pension, visa }
+import ./samples { asking, ferry, has_in_order, keep, numbered, pension, visa }
 import ./state { Handout, Receipt }
 import ./words { Words }
-
-const plain =
-  "Please keep the Gull Island ferry running all winter. It is our only link to the mainland."
-
-const asking: Text = "{plain} {pension}"
-
-// A new desk with these letters, each received a day after the one before.
-fn desk_with(letters: [(Str, Str)]) -> Desk {
-  var desk = Desk {}
-  for i, (reference, text) in letters { _ = desk.submit(reference, text, received: i) }
-  desk
-}
 
 test "a question that two of three writers share is reviewed, in any order of arrival" {
   var letters: List<(Str, Str)> = [("a", asking)]
   letters.insert(each(0..2), ("b", asking))
-  letters.insert(each(0..3), ("c", plain))
+  letters.insert(each(0..3), ("c", keep))
   var desk = desk_with(letters)
   handout = desk.collect("dana")
-  expect handout.representative == plain
+  expect handout.representative == keep
   expect ["a", "b", "c"].map(name => handout.added_words[name]) == [14, 14, 0]
   expect desk.reply(handout) == Receipt { messages: 3, closed: 1, reviews: 2 }
 
-  question = Difference { at: plain.size, omitted: "", added: pension }
+  question = Difference { at: keep.size, omitted: "", added: pension }
   for i, (name, _) in letters {
     if name == "c" { continue }
     expect desk.differences(handout, name) == [question]
@@ -40,37 +28,37 @@ test "a question that two of three writers share is reviewed, in any order of ar
 }
 
 test "so are two questions that differ only in their last word" {
-  opening = "{plain} I would like to know why nobody has answered me about my"
-  var desk = desk_with([("a", plain), ("b", "{opening} pension."), ("c", "{opening} passport.")])
+  opening = "{keep} I would like to know why nobody has answered me about my"
+  var desk = desk_with([("a", keep), ("b", "{opening} pension."), ("c", "{opening} passport.")])
   handout = desk.collect("dana")
-  expect handout.representative == plain and handout.added_words.values() == [0, 13, 13]
+  expect handout.representative == keep and handout.added_words.values() == [0, 13, 13]
   expect desk.reply(handout) == Receipt { messages: 3, closed: 1, reviews: 2 }
 }
 
 test "so is a lone writer's question, if they also send a plain copy" {
-  var desk = desk_with([("a", asking), ("a.2", plain)])
+  var desk = desk_with([("a", asking), ("a.2", keep)])
   handout = desk.collect("dana")
-  expect handout.representative == plain and handout.added_words.values() == [14, 0]
+  expect handout.representative == keep and handout.added_words.values() == [14, 0]
   expect desk.reply(handout) == Receipt { messages: 1, closed: 1, reviews: 1 }
 }
 
 test "a first letter that's already closed still shortens the text, which the reviews keep" {
-  var desk = desk_with([("c", plain)])
+  var desk = desk_with([("c", keep)])
   expect desk.reply(desk.collect("dana")).closed == 1
-  for name in ["a", "b"] { _ = desk.submit(name, asking) }
+  desk.submit_as("a b", asking)
   handout = desk.collect("dana")
-  expect handout.representative == plain and handout.added_words.values() == [14, 14]
+  expect handout.representative == keep and handout.added_words.values() == [14, 14]
   expect desk.reply(handout) == Receipt { messages: 2, closed: 0, reviews: 2 }
 
   review = desk.collect("dana")
   expect desk.state.letter(review.added_words.key_at(0)).stage is :in_review(_)
-  expect review.representative == plain and review.added_words.values() == [14]
+  expect review.representative == keep and review.added_words.values() == [14]
 }
 
 test "a word that one writer changed is left out, and counts as added in every letter" {
-  var desk = desk_with([("a", plain), ("b", plain), ("c", plain.replace("winter", "January"))])
+  var desk = desk_with([("a", keep), ("b", keep), ("c", keep.replace("winter", "January"))])
   handout = desk.collect("dana")
-  expect handout.representative == plain.replace("winter. ", "")
+  expect handout.representative == keep.replace("winter. ", "")
   expect handout.added_words.values() == [1, 1, 1]
   expect desk.reply(handout) == Receipt { messages: 3, closed: 3, reviews: 0 }
 }
@@ -79,26 +67,26 @@ test "a handout that's already out keeps its text and counts" {
   var desk = desk_with([("a", asking), ("b", asking)])
   handout = desk.collect("dana")
   expect handout.representative == asking and handout.added_words.values() == [0, 0]
-  _ = desk.submit("c", plain)
+  _ = desk.submit("c", keep)
   expect desk.collect("dana") == handout
   expect desk.reply(handout) == Receipt { messages: 2, closed: 2, reviews: 0 }
   expect desk.state.letter("c").stage is :bundled
 }
 
 test "the text is shortened for five writers, and not for six" {
-  var desk = desk_with([("a", plain), ("b", asking), ("c", asking), ("d", asking), ("e", asking)])
+  var desk = desk_with([("a", keep), ("b", asking), ("c", asking), ("d", asking), ("e", asking)])
   first = desk.collect("dana")
-  expect first.representative == plain and first.added_words.values() == [0, 14, 14, 14, 14]
+  expect first.representative == keep and first.added_words.values() == [0, 14, 14, 14, 14]
   handouts.release(edit desk.state, "dana", first.id)
 
-  _ = desk.submit("f", plain)
+  _ = desk.submit("f", keep)
   second = desk.collect("dana")
   expect second.representative == asking and second.added_words.values() == [0, 0, 0, 0, 0, 0]
   expect desk.reply(second) == Receipt { messages: 6, closed: 6, reviews: 0 }
 }
 
 test "a writer's later letter shortens the text only if it's in the handout" {
-  var desk = desk_with([("a", asking), ("b", asking), ("a.2", plain)])
+  var desk = desk_with([("a", asking), ("b", asking), ("a.2", keep)])
   desk.office.handout_letters = 2
   expect desk.collect("dana").representative == asking
 }

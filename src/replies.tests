@@ -1,21 +1,13 @@
 import ./briefs
-import ./desk { day, Desk }
+import ./desk { day, Desk, desk_with }
 import ./outbox
-import ./samples { ferry, numbered, pension, visa }
+import ./samples { asking, ferry, keep, numbered, pension, short_question, visa }
 import ./words { Words }
-
-// A new desk with a letter from Ann, which is a plain copy, and these letters after it.
-fn desk_with(others: [(Str, Str)]) -> Desk {
-  var desk = Desk {}
-  _ = desk.submit("ann", ferry)
-  for i, (reference, text) in others { _ = desk.submit(reference, text, received: i + 1) }
-  desk
-}
 
 fn stage(desk: Desk, reference: Str) -> Text { desk.state.letter(reference).stage.label() }
 
 test "a letter that arrives after the handout stays open, even if it's the oldest" {
-  var desk = desk_with([("bo", ferry)])
+  var desk = desk_with([("ann", ferry), ("bo", ferry)])
   handout = desk.collect("dana")
   late = desk.submit("cy", ferry, received: -5)
   expect desk.reply(handout) == Receipt { messages: 2, closed: 2, reviews: 0 }
@@ -26,7 +18,7 @@ test "a letter that arrives after the handout stays open, even if it's the oldes
 }
 
 test "a bundle's due date moves on when its oldest letters are answered" {
-  var desk = desk_with([])
+  var desk = desk_with([("ann", ferry)])
   handout = desk.collect("dana")
   late = desk.submit("bo", ferry, received: 9)
   _ = desk.reply(handout)
@@ -35,6 +27,7 @@ test "a bundle's due date moves on when its oldest letters are answered" {
 
 test "only an addition that's above the threshold goes to review" {
   var desk = desk_with([
+    ("ann", ferry),
     ("bo", "{ferry} {numbered("b", 12)}"),
     ("cy", "{ferry} {numbered("c", 13)}"),
     ("di", "{numbered("d", 6)} {ferry} {numbered("e", 7)}"),
@@ -45,12 +38,12 @@ test "only an addition that's above the threshold goes to review" {
 
 test "a signature isn't reviewed for ending in a flag" {
   signature = "Sincerely, Bo Roy, 12 Main Street, Gull Island, Nova Scotia, Canada 🇨🇦"
-  var desk = desk_with([("bo", "{ferry} {signature}")])
+  var desk = desk_with([("ann", ferry), ("bo", "{ferry} {signature}")])
   expect desk.reply(desk.collect("dana")) == Receipt { messages: 2, closed: 2, reviews: 0 }
 }
 
 test "a review is a task of its own with the original due date, and its reply closes the letter" {
-  var desk = desk_with([("bo", "{ferry} {pension}"), ("cy", "{ferry} {visa}")])
+  var desk = desk_with([("ann", ferry), ("bo", "{ferry} {pension}"), ("cy", "{ferry} {visa}")])
   _ = desk.reply(desk.collect("dana"))
   expect schedule.list(desk.state).tasks.map(task => task.due) == [day(31), day(32)]
 
@@ -89,26 +82,29 @@ test "so are two different questions that happen to have some of the same words"
       "Could your office find my daughter's visa application and then please call me?",
     ),
   )
-  var desk = desk_with([("bo", "{ferry} {first}"), ("cy", "{ferry} {second}")])
+  var desk = desk_with([("ann", ferry), ("bo", "{ferry} {first}"), ("cy", "{ferry} {second}")])
   handout = desk.collect("dana")
   expect desk.reply(handout) == Receipt { messages: 3, closed: 1, reviews: 2 }
   expect handout.representative == ferry
 }
 
 test "so is one in Yi, which has no spaces" {
-  var desk = desk_with([("bo", "{ferry} ꆈꌠꉙꃅꄷꀉꂿꇬꄉꉉꇬꉢꆏꈍꇈꀕꑌꌊꆹꅉꄮꉆꑟꐥꀋꐥ？")])
+  var desk = desk_with([
+    ("ann", ferry),
+    ("bo", "{ferry} ꆈꌠꉙꃅꄷꀉꂿꇬꄉꉉꇬꉢꆏꈍꇈꀕꑌꌊꆹꅉꄮꉆꑟꐥꀋꐥ？"),
+  ])
   expect desk.reply(desk.collect("dana")) == Receipt { messages: 2, closed: 1, reviews: 1 }
 }
 
 test "so is one that arrives alone, after its campaign was answered" {
-  var desk = desk_with([])
+  var desk = desk_with([("ann", ferry)])
   _ = desk.reply(desk.collect("dana"))
   _ = desk.submit("bo", "{ferry} {pension}")
   expect desk.reply(desk.collect("dana")) == Receipt { messages: 1, closed: 0, reviews: 1 }
 }
 
 test "a drafter can send a letter to review for a short change" {
-  var desk = desk_with([("bo", ferry.replace("Please keep", "Please do not keep"))])
+  var desk = desk_with([("ann", ferry), ("bo", ferry.replace("Please keep", "Please do not keep"))])
   handout = desk.collect("dana")
   _ = desk.submit("cy", ferry)
   expect desk.reply(handout, review: ["cy"]) fails Refusal.not_in_handout
@@ -118,7 +114,7 @@ test "a drafter can send a letter to review for a short change" {
 }
 
 test "a review can be kept open, after a reply that doesn't settle it" {
-  var desk = desk_with([("bo", "{ferry} {pension}")])
+  var desk = desk_with([("ann", ferry), ("bo", "{ferry} {pension}")])
   _ = desk.reply(desk.collect("dana"))
   expect desk.reply(desk.collect("dana"), "We're looking into it.", ["bo"]).reviews == 1
   expect schedule.list(desk.state).tasks.map(task => task.due) == [day(31)]
@@ -126,13 +122,13 @@ test "a review can be kept open, after a reply that doesn't settle it" {
 }
 
 test "a writer with two letters in a bundle gets one message" {
-  var desk = desk_with([("ann.2", ferry)])
+  var desk = desk_with([("ann", ferry), ("ann.2", ferry)])
   expect desk.reply(desk.collect("dana")) == Receipt { messages: 1, closed: 2, reviews: 0 }
   expect desk.state.outbox.all().values() == [Message { letters: ["ann", "ann.2"] }]
 }
 
 test "a repeated reply does nothing more, and a different one is refused" {
-  var desk = desk_with([])
+  var desk = desk_with([("ann", ferry)])
   handout = desk.collect("dana")
   receipt = desk.reply(handout)
   _ = desk.submit("bo", ferry)
@@ -143,7 +139,7 @@ test "a repeated reply does nothing more, and a different one is refused" {
 }
 
 test "a late reply is accepted only until another drafter collects the task" {
-  var desk = desk_with([])
+  var desk = desk_with([("ann", ferry)])
   first = desk.collect("dana")
   desk.now += 2h
   second = desk.collect("eli")
@@ -175,18 +171,13 @@ test "any letters at all can be collected, marked and closed" (letters: List<(Bo
 
 // ## A reply's own line for review
 
-const keep =
-  "Please keep the Gull Island ferry running all winter. It is our only link to the mainland."
-
-const asking: Text = "{keep} Why did my pension stop in May?"
-
 // These add 0, 0, 0, 2, 7 and 14 words.
 fn six_letters() -> Desk {
   var desk = Desk {}
-  for name in ["a", "b", "c"] { _ = desk.submit(name, keep) }
+  desk.submit_as("a b c", keep)
   _ = desk.submit("d", "{keep} Thank you.")
-  _ = desk.submit("e", asking)
-  _ = desk.submit("f", "{keep} {pension}")
+  _ = desk.submit("e", "{keep} {short_question}")
+  _ = desk.submit("f", asking)
   desk
 }
 
@@ -265,7 +256,7 @@ test "nor does it reach the bundle's next handout" {
   var desk = Desk {}
   desk.office.handout_letters = 2
   for i, name in ["a", "b", "c", "d"] {
-    _ = desk.submit(name, if i % 2 == 0 { keep } else { asking })
+    _ = desk.submit(name, if i % 2 == 0 { keep } else { "{keep} {short_question}" })
   }
 
   first = desk.collect("dana")
@@ -279,7 +270,7 @@ test "nor does it reach the bundle's next handout" {
 
 test "a reply makes the same messages with any review_over as without" (review_over: Threshold) {
   var desk = six_letters()
-  _ = desk.submit("a.2", asking, received: -1)
+  _ = desk.submit("a.2", "{keep} {short_question}", received: -1)
   _ = desk.submit("e.2", keep, received: -1)
   bundle = desk.collect("dana")
   var without = copy desk

@@ -16,6 +16,16 @@ pub const parks = """
 pub const pension = "Also, my late husband's pension stopped in May and nobody will tell me why."
 pub const visa = "Could your office find out what happened to the visa application of my daughter?"
 
+// This has 7, which is under the usual threshold.
+pub const short_question = "Why did my pension stop in May?"
+
+// A short campaign, its opposite, and a copy whose question is above the usual threshold.
+pub const keep: Text =
+  "Please keep the Gull Island ferry running all winter. It is our only link to the mainland."
+
+pub const stop: Text = keep.replace("keep", "stop")
+pub const asking: Text = "{keep} {pension}"
+
 // A text of `count` words, none of which is in a text with another prefix.
 pub fn numbered(prefix: Str, count: Size) -> Text {
   List.filled_by(count, i => "{prefix}{i}").join(" ")
