@@ -7,7 +7,7 @@ import server/scenarios { power_loss, start, write_bytes }
 import ./campaigns
 import ./desk { day, Desk }
 import ./intake { Submission }
-import ./samples { ferry, parks, pension }
+import ./samples { ferry, parks, pension, short_question }
 import ./schedule
 
 with scenarios
@@ -50,6 +50,13 @@ fn reconnect_all() {
   sign_in_all()
 }
 
+// Any `options` take the place of those that the server had.
+fn restart_after_power_loss(options: [Str] = []) {
+  power_loss()
+  start(settings_with(options).map(each => Text(each)))
+  reconnect_all()
+}
+
 fn sign_in_line(role: Str, name: Str) -> Text {
   json.object().put("role", role).put("token", "the-token-of-{name}").finish()
 }
@@ -81,15 +88,33 @@ fn status(reference: Str) -> Text {
 
 fn collect(drafter: Str) -> Text { send(drafter, `{"op":"collect"}`) }
 
-// Answers the handout that `collect` returned.
-fn reply(drafter: Str, brief: Str, text: Str) -> Text {
-  request = json.object().put("op", "reply").put("handout", member(brief, "handout"))
-  send(drafter, request.put("text", text).finish())
+// The start of a request about the handout that `collect` returned.
+fn about(brief: Str, op: Str) -> json.Writer {
+  json.object().put("op", op).put("handout", member(brief, "handout"))
 }
 
-// Splits the handout that `collect` returned. `choice` has the request's other member.
-fn split(drafter: Str, brief: Str, choice: Str) -> Text {
-  send(drafter, `{"op":"split","handout":"` + member(brief, "handout") + `",` + choice + "}")
+fn release(drafter: Str, brief: Str) -> Text { send(drafter, about(brief, "release").finish()) }
+
+fn reply(drafter: Str, brief: Str, text: Str) -> Text {
+  send(drafter, about(brief, "reply").put("text", text).finish())
+}
+
+// `review_over` is that member's JSON.
+fn reply_over(drafter: Str, brief: Str, review_over: Str) -> Text {
+  request = about(brief, "reply").put("text", "It stays.").raw("review_over", review_over)
+  send(drafter, request.finish())
+}
+
+fn split(drafter: Str, brief: Str, letters: List<Text>) -> Text {
+  send(drafter, about(brief, "split").put("letters", letters).finish())
+}
+
+fn split_by(drafter: Str, brief: Str, phrase: Str) -> Text {
+  send(drafter, about(brief, "split").put("phrase", phrase).finish())
+}
+
+fn mark_sent(brief: Str, writer: Str) -> Text {
+  send("mailroom", about(brief, "sent").put("writer", writer).finish())
 }
 
 // Each task's number and how many letters it has, in the order of the queue.
@@ -111,9 +136,7 @@ test "a letter is due 30 days after it was received, and survives a power failur
     expect receipt
       == `{"reference":"ann","received":"2020-03-01","due":"2020-03-31","task":1,"stage":"bundled"}`
 
-    power_loss()
-    start([])
-    reconnect_all()
+    restart_after_power_loss()
     expect status("ann") == receipt
     expect member(status("bo"), "error") == "unknown_letter"
   })
@@ -220,8 +243,7 @@ test "a drafter collects a bundle with its differing passages marked" {
     expect member(cy, "writer") == "cy@example.org" and member(cy, "differences") == "[]"
     expect member(collect("eli"), "error") == "no_work"
 
-    release = json.object().put("op", "release").put("handout", member(cover, "handout")).finish()
-    expect send("dana", release) == `{"done":true}`
+    expect release("dana", brief) == `{"done":true}`
     expect collect("eli").lines()[1..] == brief.lines()[1..]
   })
 }
@@ -247,9 +269,7 @@ test "a lease outlasts a restart, and then runs out" {
   with_server(() => {
     _ = submit("ann", ferry)
     expect member(collect("dana"), "task") == "1"
-    power_loss()
-    start([])
-    reconnect_all()
+    restart_after_power_loss()
     expect member(collect("eli"), "error") == "no_work"
     scenarios.move_clock(1h)
     expect member(collect("eli"), "task") == "1"
@@ -315,10 +335,8 @@ test "each writer's message waits until the mailroom has sent it" {
     _ = reply("dana", brief, "It stays.")
     expect waiting_messages() == ["ann@example.org: It stays.", "bo@example.org: It stays."]
 
-    request = json.object().put("op", "sent").put("handout", member(brief, "handout"))
-    sent = request.put("writer", "ann@example.org").finish()
-    expect send("mailroom", sent) == `{"removed":true}`
-    expect send("mailroom", sent) == `{"removed":false}`
+    expect mark_sent(brief, "ann@example.org") == `{"removed":true}`
+    expect mark_sent(brief, "ann@example.org") == `{"removed":false}`
     expect waiting_messages() == ["bo@example.org: It stays."]
   })
 }
@@ -395,12 +413,10 @@ test "whatever fails, a message that's confirmed as sent is gone for good, and n
     for name in ["ann", "bo"] { _ = submit(name, ferry) }
     brief = collect("dana")
     receipt = reply("dana", brief, "It stays.")
-    request = json.object().put("op", "sent").put("handout", member(brief, "handout"))
-    sent = request.put("writer", "ann@example.org").finish()
-    first_try = simulate(() => send("mailroom", sent))
+    first_try = simulate(() => mark_sent(brief, "ann@example.org"))
     reconnect_all()
 
-    second_try = send("mailroom", sent)
+    second_try = mark_sent(brief, "ann@example.org")
     if first_try == `{"removed":true}` { expect second_try == `{"removed":false}` }
     expect reply("dana", brief, "It stays.") == receipt
     expect waiting_messages() == ["bo@example.org: It stays."]
@@ -437,8 +453,6 @@ test "the office's options set the due dates, the threshold, the lease and a han
 
 // ## Splits
 
-const by_phrase = `"phrase":"stop"`
-
 // Dana collects two letters that say "keep", and Cy's and Di's, which say "stop".
 fn collect_mixed_bundle() -> Text {
   for name in ["ann", "bo"] { _ = submit(name, ferry) }
@@ -455,29 +469,32 @@ test "a drafter splits by a phrase and by letters, and can repeat that after a r
   with_server(() => {
     brief = collect_mixed_bundle()
     _ = submit("ed", ferry.replace("keep", "stop"))
-    expect member(split("dana", brief, `"letters":["cy","ed"]`), "error") == "not_in_handout"
-    expect member(split("dana", brief, `"phrase":""`), "error") == "cannot_split"
-    expect member(split("dana", brief, `"letters":[]`), "error") == "cannot_split"
-    expect member(split("eli", brief, by_phrase), "error") == "not_held"
-    expect split("dana", brief, by_phrase) == split_receipt
+    expect member(split("dana", brief, ["cy", "ed"]), "error") == "not_in_handout"
+    expect member(split_by("dana", brief, ""), "error") == "cannot_split"
+    expect member(split("dana", brief, []), "error") == "cannot_split"
+    expect member(split_by("eli", brief, "stop"), "error") == "not_held"
+    expect split_by("dana", brief, "stop") == split_receipt
     expect member(status("cy"), "task") == "2" and member(status("cy"), "stage") == "bundled"
-    expect split("dana", brief, `"letters":["bo"]`) == `{"task":3,"due":"2020-03-31","letters":1}`
+    expect split("dana", brief, ["bo"]) == `{"task":3,"due":"2020-03-31","letters":1}`
     expect collect("dana").lines()[1..] == brief.lines()[1..2]
     expect reply("dana", brief, "It stays.") == `{"messages":1,"closed":1,"reviews":0}`
 
-    power_loss()
-    start([])
-    reconnect_all()
-    expect split("dana", brief, by_phrase) == split_receipt
-    expect member(split("dana", brief, `"letters":["ann"]`), "error") == "not_held"
+    restart_after_power_loss()
+    expect split_by("dana", brief, "stop") == split_receipt
+    expect member(split("dana", brief, ["ann"]), "error") == "not_held"
     expect queued() == [(1, 1), (3, 1), (2, 2)]
   })
 }
 
 test "a split has to have letters or a phrase, and not both" {
   with_server(() => {
-    choice = each(`"letters":["cy"],"phrase":"stop"`, `"letters":[],"phrase":""`, `"phrase":null`)
-    expect member(split("dana", collect_mixed_bundle(), choice), "error") == "bad_request"
+    opening = about(collect_mixed_bundle(), "split")
+    request = each(
+      opening.texts("letters", ["cy"]).put("phrase", "stop"),
+      opening.texts("letters", []).put("phrase", ""),
+      opening.opt_text("phrase", none),
+    )
+    expect member(send("dana", request.finish()), "error") == "bad_request"
     expect queued() == [(1, 4)]
   })
 }
@@ -485,7 +502,7 @@ test "a split has to have letters or a phrase, and not both" {
 test "whatever fails, a split happens whole or not at all, and a retry doesn't repeat it" {
   with_server(() => {
     brief = collect_mixed_bundle()
-    first_try = simulate(() => split("dana", brief, by_phrase))
+    first_try = simulate(() => split_by("dana", brief, "stop"))
     reconnect_all()
 
     // This is a change, so it waits for a split that's still on its way to disk.
@@ -494,7 +511,7 @@ test "whatever fails, a split happens whole or not at all, and a retry doesn't r
     was_dropped = lent == "4" and queued() == [(1, 4)]
     expect was_saved or (was_dropped and first_try != split_receipt)
 
-    expect split("dana", brief, by_phrase) == split_receipt
+    expect split_by("dana", brief, "stop") == split_receipt
     expect queued() == [(1, 2), (2, 2)] and waiting_messages().is_empty()
   })
 }
@@ -506,8 +523,8 @@ test "when a split races with its repeat and a reply, each letter is either move
     (first, second, receipt) = simulate(
       only: [],
       () => tasks.all(
-        () => split("dana", brief, by_phrase),
-        () => split("second", brief, by_phrase),
+        () => split_by("dana", brief, "stop"),
+        () => split_by("second", brief, "stop"),
         () => reply("third", brief, "It stays."),
       ),
     )
@@ -525,7 +542,7 @@ test "when a late split races with another drafter's collect, no letter goes to 
     brief = collect_mixed_bundle()
     scenarios.move_clock(2h)
     (receipt, taken) = simulate(only: [], () => {
-      tasks.all(() => split("dana", brief, by_phrase), () => collect("eli"))
+      tasks.all(() => split_by("dana", brief, "stop"), () => collect("eli"))
     })
 
     expect receipt == split_receipt or member(receipt, "error") == "not_held"
@@ -537,16 +554,10 @@ test "when a late split races with another drafter's collect, no letter goes to 
 
 // Dana collects letters that add 0, 0, 0, 2, 7 and 14 words.
 fn collect_six_letters() -> Text {
-  additions: List<Str> = ["", "", "", " Thank you.", " Why did my pension stop in May?"]
+  additions: List<Text> = ["", "", "", " Thank you.", " {short_question}"]
   for i, name in ["a", "b", "c", "d", "e"] { _ = submit(name, "{ferry}{additions[i]}") }
   _ = submit("f", "{ferry} {pension}")
   collect("dana")
-}
-
-// Answers the handout that `collect` returned. `review_over` is that member's JSON.
-fn reply_over(drafter: Str, brief: Str, review_over: Str) -> Text {
-  start_of_line = `{"op":"reply","text":"It stays.","handout":"` + member(brief, "handout")
-  send(drafter, start_of_line + `","review_over":` + review_over + "}")
 }
 
 const receipt_over_two = `{"messages":6,"closed":4,"reviews":2}`
@@ -556,9 +567,7 @@ test "after a restart, a reply is a repeat only with the same review_over" {
     brief = collect_six_letters()
     expect reply_over("dana", brief, "2") == receipt_over_two
 
-    power_loss()
-    start([])
-    reconnect_all()
+    restart_after_power_loss()
     expect reply_over("dana", brief, "2") == receipt_over_two
     expect member(reply_over("dana", brief, "3"), "error") == "already_answered"
     expect member(reply("dana", brief, "It stays."), "error") == "already_answered"
