@@ -7,7 +7,7 @@ import server/scenarios { power_loss, start, write_bytes }
 import ./campaigns
 import ./desk { day, Desk }
 import ./intake { Submission }
-import ./samples { ferry, parks, pension, short_question }
+import ./samples { ferry, keep, parks, pension, short_question }
 import ./schedule
 
 with scenarios
@@ -72,13 +72,16 @@ fn member(response: Str, name: Str) -> Text {
   document.at(name).as_text() else document.at(name).json()
 }
 
-fn submit(reference: Str, text: Str, received: Str = "2020-03-01") -> Text {
-  request = json.object()
+fn undated_letter(reference: Str, writer: Str, text: Str) -> json.Writer {
+  json.object()
     .put("op", "submit")
     .put("reference", reference)
-    .put("writer", "{reference}@example.org")
+    .put("writer", writer)
     .put("text", text)
-    .put("received", received)
+}
+
+fn submit(reference: Str, text: Str, received: Str = "2020-03-01") -> Text {
+  request = undated_letter(reference, "{reference}@example.org", text).put("received", received)
   send("mailroom", request.finish())
 }
 
@@ -154,6 +157,14 @@ test "a letter can be submitted again, but its reference can't be used for anoth
   })
 }
 
+test "a repeat may leave out when the letter was received, which keeps its first date" {
+  with_server(() => {
+    receipt = submit("ann", keep, "2020-03-01")
+    expect send("mailroom", undated_letter("ann", "ann@example.org", keep).finish()) == receipt
+    expect member(receipt, "due") == "2020-03-31" and queued() == [(1, 1)]
+  })
+}
+
 test "a letter was received today unless it says otherwise, and never in the future" {
   with_server(() => {
     undated = `{"op":"submit","reference":"ann","writer":"ann","text":"Hello."}`
@@ -161,6 +172,19 @@ test "a letter was received today unless it says otherwise, and never in the fut
     expect member(send("mailroom", undated), "received") == "{today}"
     expect member(submit("bo", "Hello.", "9999-12-31"), "error") == "future_date"
     expect member(submit("bo", "Hello.", "0001-01-01"), "due") == "0001-01-31"
+  })
+}
+
+fn days_from_today(count: Int) -> Text {
+  date = time.date(Clock.now()).plus_days(count) else panic("no such date")
+  "{date}"
+}
+
+test "a letter may have been received tomorrow, but not the day after" {
+  with_server(() => {
+    expect member(submit("ann", keep, days_from_today(1)), "due") == days_from_today(31)
+    expect member(submit("bo", keep, days_from_today(2)), "error") == "future_date"
+    expect member(status("bo"), "error") == "unknown_letter"
   })
 }
 
@@ -245,6 +269,16 @@ test "a drafter collects a bundle with its differing passages marked" {
 
     expect release("dana", brief) == `{"done":true}`
     expect collect("eli").lines()[1..] == brief.lines()[1..]
+  })
+}
+
+test "an addition that begins as the text does is marked after those words" {
+  with_server(() => {
+    for name in ["a", "b", "c", "d", "e", "f"] { _ = submit(name, keep) }
+    _ = submit("g", "Please help. {keep}")
+    last = collect("dana").lines()[7]
+    expect member(last, "added_words") == "2"
+    expect member(last, "differences") == `[{"at":7,"omitted":"","added":"help. Please"}]`
   })
 }
 
@@ -338,6 +372,36 @@ test "each writer's message waits until the mailroom has sent it" {
     expect mark_sent(brief, "ann@example.org") == `{"removed":true}`
     expect mark_sent(brief, "ann@example.org") == `{"removed":false}`
     expect waiting_messages() == ["bo@example.org: It stays."]
+  })
+}
+
+test "two letters share a message only if their writers are spelled exactly alike" {
+  with_server(() => {
+    (lower, upper) = ("ann@example.org", "Ann@example.org")
+    for (reference, writer) in [("a", lower), ("b", upper), ("c", lower)] {
+      _ = send("mailroom", undated_letter(reference, writer, keep).finish())
+    }
+
+    expect reply("dana", collect("dana"), "It stays.") == `{"messages":2,"closed":3,"reviews":0}`
+    messages = send("mailroom", `{"op":"outbox"}`)
+      .lines()[1..]
+      .map(line => { "{member(line, "writer")} {member(line, "letters")}" })
+
+    expect messages == [`Ann@example.org ["b"]`, `ann@example.org ["a","c"]`]
+  })
+}
+
+test "the outbox can be read on from a message that has since been sent" {
+  with_server(() => {
+    for name in ["a", "b", "c"] { _ = submit(name, keep) }
+    brief = collect("dana")
+    _ = reply("dana", brief, "It stays.")
+    _ = mark_sent(brief, "b@example.org")
+
+    after = json.object().put("handout", member(brief, "handout")).put("writer", "b@example.org")
+    page = send("mailroom", json.object().put("op", "outbox").object("after", after).finish())
+    [counts, message] = page.lines() else panic("the counts and one message")
+    expect counts == `{"total":2,"messages":1}` and member(message, "writer") == "c@example.org"
   })
 }
 
@@ -439,6 +503,8 @@ test "a reply that races with its own repeat takes effect once" {
   })
 }
 
+// ## Options
+
 test "the office's options set the due dates, the threshold, the lease and a handout's size" {
   options = "--answer-days 5 --threshold 0 --lease 2m --handout-letters 2".words().list()
   with_options(options, () => {
@@ -448,6 +514,51 @@ test "the office's options set the due dates, the threshold, the lease and a han
     _ = collect("dana")
     scenarios.move_clock(2m)
     expect reply("eli", collect("eli"), "It stays.") == `{"messages":2,"closed":1,"reviews":1}`
+  })
+}
+
+test "a new threshold reaches a handout that's out only if that's released" {
+  with_server(() => {
+    for name in ["a", "b", "c", "d", "e", "f"] { _ = submit(name, keep) }
+    _ = submit("g", "{keep} {short_question}")
+    brief = collect("dana")
+    restart_after_power_loss(["--threshold", "0"])
+
+    (is_released, receipt) = each(
+      (false, `{"messages":7,"closed":7,"reviews":0}`),
+      (true, `{"messages":7,"closed":6,"reviews":1}`),
+    )
+    if is_released { _ = release("dana", brief) }
+    expect reply("dana", collect("dana"), "It stays.") == receipt
+  })
+}
+
+test "the server starts with an option at either end of its range" {
+  (option, value) = each(
+    ("--lease", "1s"),
+    ("--lease", "720h"),
+    ("--answer-days", "0"),
+    ("--answer-days", "3650"),
+    ("--handout-letters", "1"),
+    ("--handout-letters", "10000"),
+    ("--threshold", "0"),
+  )
+  with_options([option, value], () => { expect queued().is_empty() })
+}
+
+test "it exits with an error that names an option which is out of range" {
+  (option, value) = each(
+    ("--lease", "0s"),
+    ("--lease", "721h"),
+    ("--answer-days", "-1"),
+    ("--answer-days", "3651"),
+    ("--handout-letters", "0"),
+    ("--handout-letters", "10001"),
+    ("--threshold", "-1"),
+  )
+  scenarios.run(main, autostart: false, settings: settings_with([]), () => {
+    ended = scenarios.run_command("--listen 127.0.0.1:8090 {option} {value}")
+    expect ended.exit_code == 2 and ended.stderr.lines()[0].contains(option)
   })
 }
 

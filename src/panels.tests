@@ -2,7 +2,7 @@
 import random
 import ./desk { Desk }
 import ./representative { consensus, panel_size }
-import ./samples { has_in_order, numbered }
+import ./samples { has_in_order, keep, numbered }
 import ./state { Receipt }
 import ./words { Words }
 
@@ -51,6 +51,15 @@ test "the text has every sentence, though each writer on the panel cut one" {
   handout = desk.collect("dana")
   expect handout.representative == whole and handout.added_words.values() == List.filled(115, 0)
   expect desk.reply(handout) == Receipt { messages: 115, closed: 115, reviews: 0 }
+}
+
+test "a passage is written as in the shortest letter that has it" {
+  var desk = Desk {}
+  desk.submit_all(["Ann", "Bo", "Cy", "Di", "Ed"].map(name => "{keep} {name}"))
+  desk.submit_all([keep.upper_ascii()])
+  handout = desk.collect("dana")
+  expect handout.representative == keep.upper_ascii()
+  expect handout.added_words.values() == [1, 1, 1, 1, 1, 0]
 }
 
 test "the first writer's order doesn't win, even if it makes no new run" {
