@@ -19,10 +19,10 @@ fn without_quotations(ballots: [Ballot], passages: [Passage]) -> List<Passage> {
     copies = passage.copies()
       .map(((letter, stretch)) => { (letter, stretch.words_among(is_used[letter].size)) })
 
-    fresh = copies.count(((letter, (first, end))) => is_used[letter][first..end].has(false))
+    fresh = copies.count(((letter, range)) => is_used[letter][range.start..range.end].has(false))
     if 2 * fresh <= copies.size { continue }
     kept.push(passage)
-    for (letter, (first, end)) in copies { is_used[letter][first..end].fill(true) }
+    for (letter, range) in copies { is_used[letter][range.start..range.end].fill(true) }
   }
 
   kept

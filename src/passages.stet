@@ -4,22 +4,19 @@
 // "oppose" between two sentences may have no new run at all.
 import json { Json }
 import ./alignment { Unchanged }
-import ./words { Words }
+import ./words { Range, Words }
 
 // At byte `at` of the representative text, the letter has `added` in place of `omitted`. One of the
 // two may be empty.
 pub data Difference is Json { at: Size, omitted: Text, added: Text }
-
-// The positions of some consecutive words.
-data Range { start: Size, end: Size }
 
 data Edit { omitted: Range, added: Range }
 
 pub fn differences(representative: Words, letter: Words) -> List<Difference> {
   edits(representative.keys, letter.keys).map(each => Difference {
     at: representative.offset(each.omitted.start),
-    omitted: representative.passage(each.omitted.start, each.omitted.end),
-    added: letter.passage(each.added.start, each.added.end),
+    omitted: representative.passage(each.omitted),
+    added: letter.passage(each.added),
   })
 }
 
@@ -129,10 +126,6 @@ fn trimmed(whole: Edit, original: [Text], letter: [Text]) -> Edit? {
 
   if omitted.is_empty() and added.is_empty() { none } else { Edit { omitted, added } }
 }
-
-fn Range.is_empty(self) -> Bool { @start == @end }
-
-fn Range.size(self) -> Int { @end - @start }
 
 // ## Terms for the claims
 

@@ -5,7 +5,7 @@
 import ./majority { Ballot, Passage }
 import ./outline
 import ./runs { Run, run_length, Stretch }
-import ./words { Words }
+import ./words { Range, Words }
 
 // The representative text is settled once this many writers have had a say in it.
 pub const panel_size = 15
@@ -49,18 +49,18 @@ fn written_out(passages: [Passage], texts: [Words]) -> Text {
     (letter, stretch) = passage.copies().min_by(((each, _)) => texts[each].keys.size)
       else panic("most of the letters have a passage")
     source = texts[letter]
-    (first, end) = stretch.words_among(source.keys.size)
+    range = stretch.words_among(source.keys.size)
     shared = if i == 0 { 0 } else { overlap(passages[i - 1], passage, texts) }
     if shared > 0 {
       // Changing letters at a word that both have keeps the spacing on each side of it.
       text.truncate(last_word_at)
-      text.add(source.passage(first + shared - 1, end))
+      text.add(source.passage(Range { ..range, start: range.start + shared - 1 }))
     } else {
       if i > 0 { text.add(" ") }
-      text.add(source.passage(first, end))
+      text.add(source.passage(range))
     }
 
-    last_word_at = text.size - source.passage(end - 1, end).size
+    last_word_at = text.size - source.passage(Range { ..range, start: range.end - 1 }).size
   }
 
   text
@@ -73,7 +73,7 @@ fn overlap(first: Passage, second: Passage, texts: [Words]) -> Size {
     if second.starts[letter] is some(start) and start > earlier.start {
       word_count = texts[letter].keys.size
       later = Stretch { start, end: start + second.size }
-      most = max(most, earlier.words_among(word_count).1 - later.words_among(word_count).0)
+      most = max(most, earlier.words_among(word_count).end - later.words_among(word_count).start)
     }
   }
 
@@ -114,8 +114,8 @@ fn runs_outside_own_sentences(text: Words, common: Map<Run, Int>) -> Ballot {
   in_order = runs.in_order(text.keys)
   var is_own = List.filled(text.keys.size, true)
   for stretch in without_quotations(in_order, common) {
-    (first, end) = stretch.words_among(text.keys.size)
-    for i in first..end { is_own[i] = false }
+    range = stretch.words_among(text.keys.size)
+    for i in range.start..range.end { is_own[i] = false }
   }
 
   var outside = in_order.map(run => some(run)), start: Size = 0

@@ -1,5 +1,6 @@
 // Compares texts by their overlapping runs of words, which are also known as shingles.
 import xxh
+import ./words { Range }
 
 pub const run_length = 3
 
@@ -30,9 +31,9 @@ pub fn in_order(words: [Text]) -> List<Run> {
 // The positions of some consecutive runs.
 pub data Stretch { start: Size, end: Size }
 
-// The positions of the words that those runs have, from the first to just past the last.
-pub fn Stretch.words_among(self, word_count: Size) -> (Size, Size) {
-  (max(@start + 1 - run_length, 0), min(@end, word_count))
+// The words that those runs have.
+pub fn Stretch.words_among(self, word_count: Size) -> Range {
+  Range { start: max(@start + 1 - run_length, 0), end: min(@end, word_count) }
 }
 
 pub fn of(words: [Text]) -> Set<Run> { Set.of(in_order(words)) }

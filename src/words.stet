@@ -6,6 +6,13 @@ import unicode
 // key depends on them too.
 pub const version = 2
 
+// The positions of a passage's words, from the first to just past the last.
+pub data Range { start: Size, end: Size }
+
+pub fn Range.is_empty(self) -> Bool { @start == @end }
+
+pub fn Range.size(self) -> Int { @end - @start }
+
 // Where a word is in its text, in bytes, with the punctuation that touches it.
 data Span { start: Size, end: Size }
 
@@ -56,17 +63,20 @@ pub fn Words.offset(self, index: Size) -> Size {
   if index == @spans.size { @text.size } else { @spans[index].start }
 }
 
-// The words from `start` up to `end`, as they were written.
-pub fn Words.passage(self, start: Size, end: Size) -> Str {
-  if start == end { "" } else { @text[@spans[start].start..@spans[end - 1].end] }
+// Those words, as they were written.
+pub fn Words.passage(self, range: Range) -> Str {
+  if range.is_empty() { "" } else { @text[@spans[range.start].start..@spans[range.end - 1].end] }
 }
 
 // The words that are kept, as they were written, with a space for each gap between them.
 pub fn Words.excerpt(self, is_kept: [Bool]) -> Text {
   var passages = List<Str>(), start: Size = 0
-  for stretch in is_kept.chunks_by(each => each) {
-    if stretch[0] { passages.push(@passage(start, start + stretch.size)) }
-    start += stretch.size
+  for chunk in is_kept.chunks_by(each => each) {
+    if chunk[0] {
+      passages.push(@passage(Range { start, end: start + chunk.size }))
+    }
+
+    start += chunk.size
   }
 
   passages.join(" ")

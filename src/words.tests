@@ -1,3 +1,5 @@
+fn Words.written(self, index: Size) -> Str { @passage(Range { start: index, end: index + 1 }) }
+
 test "case, spacing and punctuation make no difference" {
   expect Words("  Dear Minister,\n> DON’T cut $1.5 million!").keys
     == ["dear", "minister", "dont", "cut", "1", "5", "million"]
@@ -42,7 +44,7 @@ test "an emoji is one whole word, however it's made and whatever is beside it" (
 ) {
   parts = ["a"] + emoji.map(each => each.written) + ["z"]
   words = Words(parts.join(if is_spaced { " " } else { "" }))
-  expect emoji.is_empty() or List.filled_by(words.keys.size, i => words.passage(i, i + 1)) == parts
+  expect emoji.is_empty() or List.filled_by(words.keys.size, i => words.written(i)) == parts
 }
 
 test "a passage is never one long word in a living script that has no spaces" {
@@ -70,8 +72,8 @@ test "a passage is never one long word in a living script that has no spaces" {
 
 test "a passage keeps the punctuation that touches it" {
   words = Words("Well -- is it \"only\n$5\"? No.")
-  expect words.passage(1, 5) == "is it \"only\n$5\"?"
-  expect words.passage(2, 2) == ""
+  expect words.passage(Range { start: 1, end: 5 }) == "is it \"only\n$5\"?"
+  expect words.passage(Range { start: 2, end: 2 }) == ""
   expect words.offset(1) == 8 and words.offset(6) == words.text.size
 }
 
@@ -83,7 +85,7 @@ test "a sentence ends at a stop or a blank line, and not where a line was wrappe
 
 test "each word's passage is that word" (text: Text) {
   words = Words(text)
-  for i, key in words.keys { expect Words(words.passage(i, i + 1)).keys == [key] }
+  for i, key in words.keys { expect Words(words.written(i)).keys == [key] }
 }
 
 // Characters that join their neighbors, or are split from them, in unusual ways.
