@@ -5,7 +5,7 @@ import ./runs { run_length }
 // Some consecutive words that are the same in both.
 pub data Unchanged { original_start: Size, letter_start: Size, size: Size }
 
-// Returns the stretches in order. Each is part of a run that both texts have there, since a stray
+// Returns the passages in order. Each is part of a run that both texts have there, since a stray
 // "the" or "of the" in a rewritten paragraph is the writer's own, and has to count.
 pub fn unchanged(original: [Text], letter: [Text]) -> List<Unchanged> {
   found = paired(original, letter)
@@ -19,9 +19,9 @@ pub fn unchanged(original: [Text], letter: [Text]) -> List<Unchanged> {
 
 fn paired(original: [Text], letter: [Text]) -> List<Unchanged> {
   var found = List<Unchanged>()
-  for stretch in diff.items(original, letter).chunks_by(change => change is :same(_, _)) {
-    :same(original_start, letter_start) = stretch[0] else continue
-    var next = Unchanged { original_start, letter_start, size: stretch.size }
+  for chunk in diff.items(original, letter).chunks_by(change => change is :same(_, _)) {
+    :same(original_start, letter_start) = chunk[0] else continue
+    var next = Unchanged { original_start, letter_start, size: chunk.size }
     while found.last() is some(last) and joined(last, next, original, letter) is some(both) {
       _ = found.pop()
       next = both
@@ -34,7 +34,7 @@ fn paired(original: [Text], letter: [Text]) -> List<Unchanged> {
 }
 
 // The diff may pair some words with an addition's quotation of them, and so cut the addition in
-// two. This returns one stretch as long as both, if either can grow that far toward the other.
+// two. This returns one passage as long as both, if either can grow that far toward the other.
 fn joined(first: Unchanged, second: Unchanged, original: [Text], letter: [Text]) -> Unchanged? {
   size = first.size + second.size
   (original_start, letter_start) =
@@ -46,7 +46,7 @@ fn joined(first: Unchanged, second: Unchanged, original: [Text], letter: [Text])
   )
 }
 
-// A short stretch may be in a run whose other words the diff paired with a quotation of them.
+// A short passage may be in a run whose other words the diff paired with a quotation of them.
 fn Unchanged.is_in_run(self, original: [Text], letter: [Text]) -> Bool {
   for back in 0..=min(run_length - 1, min(@original_start, @letter_start)) {
     run = original[@original_start - back..].first_items(run_length)

@@ -1,15 +1,15 @@
-// Finds the passages that more than half of some letters have.
+// Finds the stretches of runs that more than half of some letters have.
 import ./runs { Run, Stretch }
 import ./suffixes
 
 // A letter's runs in order, with none for each that has no say.
 pub type Ballot = List<Run?>
 
-// Some consecutive runs, and where they start in each letter that has them all.
-pub data Passage { size: Size, starts: List<Size?> }
+// A stretch of `size` runs, and where it starts in each letter that has it whole.
+pub data CommonStretch { size: Size, starts: List<Size?> }
 
-// The letters that have the passage, and where.
-pub fn Passage.copies(self) -> List<(Size, Stretch)> {
+// The letters that have the stretch, and where.
+pub fn CommonStretch.copies(self) -> List<(Size, Stretch)> {
   var found = List<(Size, Stretch)>()
   for letter, each in @starts {
     if each is some(start) { found.push((letter, Stretch { start, end: start + @size })) }
@@ -27,9 +27,10 @@ data Repeat { size: Size, positions: List<Position> }
 // letters, and those that aren't yet in a repeat are waiting from `first` on.
 data Group { size: Size, letters: u64, first: Size }
 
-// Each passage is as long as it can be. One more run on either side, in any letter that has it,
-// would leave it without a majority. So the passages of letters that differ here and there overlap.
-pub fn longest_passages(ballots: [Ballot]) -> List<Passage> {
+// Each stretch is as long as it can be. One more run on either side, in any letter that has it,
+// would leave it without a majority. So the stretches of letters that differ here and there
+// overlap.
+pub fn longest_stretches(ballots: [Ballot]) -> List<CommonStretch> {
   repeats = longest_repeats(ballots)
   var sizes = ballots.map(ballot => List.filled(ballot.size, 0))
   for repeat in repeats {
@@ -39,20 +40,24 @@ pub fn longest_passages(ballots: [Ballot]) -> List<Passage> {
   repeats.flat_map(repeat => {
     var starts = List.filled(ballots.size, List<Size>())
     for at in repeat.positions {
-      if at.run == 0 or sizes[at.letter][at.run - 1] <= repeat.size {
-        starts[at.letter].push(at.run)
-      }
+      // If a longer repeat starts at the run before, it reaches as far, and this is only its tail.
+      is_tail = at.run > 0 and sizes[at.letter][at.run - 1] > repeat.size
+      if not is_tail { starts[at.letter].push(at.run) }
     }
 
-    // A refrain is a passage as many times as most of the letters have it.
+    // A refrain is a stretch as many times as most of the letters have it.
     for edit each in starts { each.sort() }
-    times = starts.map(each => each.size).sorted()[(ballots.size - 1) / 2]
-    List.filled_by(times, i => Passage {
+    times = reached_by_most(starts.map(each => each.size))
+    List.filled_by(times, i => CommonStretch {
       size: repeat.size,
       starts: starts.map(each => each.get(i)),
     })
   })
 }
+
+// The highest number that more than half of the counts reach. That's their median, or the lower of
+// two, since only half are sure to reach the upper one.
+fn reached_by_most(counts: [Size]) -> Size { counts.sorted()[(counts.size - 1) / 2] }
 
 // For each position in each letter, finds the most runs from there on that most letters have.
 fn longest_repeats(ballots: [Ballot]) -> List<Repeat> {

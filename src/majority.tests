@@ -24,13 +24,13 @@ fn longest_in(ballots: [Ballot], ballot: Ballot) -> List<Ballot> {
   found
 }
 
-test "the longest passages are those that trying every stretch finds" (panel: Panel) {
+test "the longest stretches are those that trying every stretch finds" (panel: Panel) {
   ballots = panel.map(votes => votes.map(vote => vote.map(each => Run(Int(each)))))
   var found = List<Ballot>()
-  for passage in longest_passages(ballots) {
+  for common in longest_stretches(ballots) {
     var copies = List<Ballot>()
-    for letter, start in passage.starts {
-      if start is some(at) { copies.push(ballots[letter][at..at + passage.size]) }
+    for letter, start in common.starts {
+      if start is some(at) { copies.push(ballots[letter][at..at + common.size]) }
     }
 
     expect 2 * copies.size > ballots.size and copies.all(each => each == copies[0])

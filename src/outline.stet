@@ -1,36 +1,36 @@
-// Chooses the passages of a campaign's text, and puts them in order.
-import ./majority { Ballot, Passage }
-import ./runs { Run, run_length, Stretch }
+// Chooses the stretches of a campaign's text, and puts them in order.
+import ./majority { Ballot, CommonStretch }
+import ./runs { Run, run_length }
 
-// `places` says about where the passage is in each letter, even in one that has only part of it.
-data Located { passage: Passage, places: List<Int?> }
+// `places` says about where the stretch is in each letter, even in one that has only part of it.
+data Located { stretch: CommonStretch, places: List<Int?> }
 
-// Returns the passages that most of the letters have. One may overlap the next.
-pub fn of(ballots: [Ballot]) -> List<Passage> {
-  passages = without_quotations(ballots, majority.longest_passages(ballots))
-  in_order(ballots.size, located(ballots, passages))
+// Returns the stretches that most of the letters have. One may overlap the next.
+pub fn of(ballots: [Ballot]) -> List<CommonStretch> {
+  stretches = without_covered(ballots, majority.longest_stretches(ballots))
+  arranged(ballots.size, located(ballots, stretches))
 }
 
-// Leaves out a passage if longer ones have all of its words, in half of the letters that have it.
-fn without_quotations(ballots: [Ballot], passages: [Passage]) -> List<Passage> {
+// Leaves out a stretch if longer ones have all of its words, in half of the letters that have it.
+fn without_covered(ballots: [Ballot], stretches: [CommonStretch]) -> List<CommonStretch> {
   var is_used = ballots.map(ballot => List.filled(max(ballot.size + 1 - run_length, 0), false))
-  var kept = List<Passage>()
-  for passage in passages.sorted_by(each => -each.size) {
-    copies = passage.copies()
-      .map(((letter, stretch)) => { (letter, stretch.words_among(is_used[letter].size)) })
+  var kept = List<CommonStretch>()
+  for stretch in stretches.sorted_by(each => -each.size) {
+    copies =
+      stretch.copies().map(((letter, own)) => { (letter, own.words_among(is_used[letter].size)) })
 
     fresh = copies.count(((letter, range)) => is_used[letter][range.start..range.end].has(false))
     if 2 * fresh <= copies.size { continue }
-    kept.push(passage)
+    kept.push(stretch)
     for (letter, range) in copies { is_used[letter][range.start..range.end].fill(true) }
   }
 
   kept
 }
 
-// Only one letter may have both of two passages whole, and its writer may have moved one. So a
-// passage is found by its first run that no letter has twice, if there is one.
-fn located(ballots: [Ballot], passages: [Passage]) -> List<Located> {
+// Only one letter may have both of two stretches whole, and its writer may have moved one. So a
+// stretch is found by its first run that no letter has twice, if there is one.
+fn located(ballots: [Ballot], stretches: [CommonStretch]) -> List<Located> {
   var positions = List.filled(ballots.size, Map<Run, Int>()), repeated = Set<Run>()
   for letter, ballot in ballots {
     for at, vote in ballot {
@@ -39,45 +39,45 @@ fn located(ballots: [Ballot], passages: [Passage]) -> List<Located> {
     }
   }
 
-  passages.map(passage => {
-    (letter, stretch) = passage.copies()[0]
-    for offset, vote in ballots[letter][stretch.start..stretch.end] {
+  stretches.map(stretch => {
+    (letter, own) = stretch.copies()[0]
+    for offset, vote in ballots[letter][own.start..own.end] {
       if vote is some(run) and not repeated.has(run) {
         return Located {
-          passage,
+          stretch,
           places: positions.map(each => each.get(run).map(at => at - offset)),
         }
       }
     }
 
-    Located { passage, places: passage.starts.map(start => start.map(at => Int(at))) }
+    Located { stretch, places: stretch.starts.map(start => start.map(at => Int(at))) }
   })
 }
 
-// Each letter proposes its first passage that's still unplaced, until there are none. The winner is
+// Each letter proposes its first stretch that's still unplaced, until there are none. The winner is
 // the one that no rival leads by much, and in a tie it's the earliest letter's.
-fn in_order(letter_count: Size, all: [Located]) -> List<Passage> {
+fn arranged(letter_count: Size, all: [Located]) -> List<CommonStretch> {
   var unplaced = List.filled_by(letter_count, letter => {
     List
-      .filled_by(all.size, i => all[i].passage.starts[letter].map(start => (-start, i)))
+      .filled_by(all.size, i => all[i].stretch.starts[letter].map(start => (-start, i)))
       .filter_map(each => each)
       .sorted()
       .map(((_, i)) => i)
   })
 
-  var placed = List<Passage>(), is_placed = List.filled(all.size, false)
+  var placed = List<CommonStretch>(), is_placed = List.filled(all.size, false)
   loop {
     var proposed = Set.of(unplaced.filter_map(stack => stack.last())).keys()
 
-    // Nothing is put inside a passage that most of the letters have whole.
+    // Nothing is put inside a stretch that most of the letters have whole.
     if placed.last() is some(last)
-        and proposed.any(i => not joins(last, all[i].passage).has(false)) {
-      proposed.retain(i => joins(last, all[i].passage).has(true))
+        and proposed.any(i => not joins(last, all[i].stretch).has(false)) {
+      proposed.retain(i => joins(last, all[i].stretch).has(true))
     }
 
     next = proposed.min_by(i => proposed.map(rival => lead(all[rival], all[i])).max() else (0, 0))
       else return placed
-    placed.push(all[next].passage)
+    placed.push(all[next].stretch)
     is_placed[next] = true
     for edit stack in unplaced {
       while stack.last() is some(i) and is_placed[i] { _ = stack.pop() }
@@ -86,9 +86,9 @@ fn in_order(letter_count: Size, all: [Located]) -> List<Passage> {
 }
 
 // For each letter that has both, whether `second` carries on from `first` without a break.
-fn joins(first: Passage, second: Passage) -> List<Bool> {
-  first.copies().filter_map(((letter, stretch)) => {
-    second.starts[letter].map(start => stretch.start < start <= stretch.end)
+fn joins(first: CommonStretch, second: CommonStretch) -> List<Bool> {
+  first.copies().filter_map(((letter, earlier)) => {
+    second.starts[letter].map(start => earlier.start < start <= earlier.end)
   })
 }
 
@@ -101,7 +101,7 @@ fn lead(first: Located, second: Located) -> (Int, Int) {
     vote = (other - at).sign()
     earlier = if at < other { first } else { second }
     votes += vote
-    if (other - at).abs() < earlier.passage.size + run_length - 1 { overlapping += vote }
+    if (other - at).abs() < earlier.stretch.size + run_length - 1 { overlapping += vote }
   }
 
   (votes, overlapping)

@@ -66,13 +66,13 @@ fn edits(original: [Text], letter: [Text]) -> List<Edit> {
   if only.omitted.is_empty() or only.added.is_empty() { return [only] }
 
   var found = List<Edit>(), original_at: Size = 0, letter_at: Size = 0
-  for stretch in alignment.unchanged(original, letter) {
+  for passage in alignment.unchanged(original, letter) {
     invariant original_at <= original.size and letter_at <= letter.size
     invariant added_in(found) >= new_words(original, letter[..letter_at])
     invariant letter_at - original_at <= added_in(found) <= letter_at
 
-    // The alignment isn't proved, so a stretch is only taken as unchanged if it really is.
-    Unchanged { original_start, letter_start, size } = stretch
+    // The alignment isn't proved, so a passage is only taken as unchanged if it really is.
+    Unchanged { original_start, letter_start, size } = passage
     (original_end, letter_end) = (original_start + size, letter_start + size)
     is_unchanged = original_at <= original_start
       and letter_at <= letter_start

@@ -2,7 +2,7 @@
 //
 // It can't simply be the first letter. If that had a personal question, the question would pass
 // for part of the campaign, and would never be reviewed.
-import ./majority { Ballot, Passage }
+import ./majority { Ballot, CommonStretch }
 import ./outline
 import ./runs { Run, run_length, Stretch }
 import ./words { Range, Words }
@@ -42,15 +42,15 @@ pub fn consensus(letters: [Text]) -> Consensus? {
   Consensus { text, is_close }
 }
 
-// Joins the passages, each as the shortest letter that has it wrote it.
-fn written_out(passages: [Passage], texts: [Words]) -> Text {
+// Joins the stretches' words, each as the shortest letter that has them wrote them.
+fn written_out(stretches: [CommonStretch], texts: [Words]) -> Text {
   var text = "", last_word_at: Size = 0
-  for i, passage in passages {
-    (letter, stretch) = passage.copies().min_by(((each, _)) => texts[each].keys.size)
-      else panic("most of the letters have a passage")
+  for i, common in stretches {
+    (letter, stretch) = common.copies().min_by(((each, _)) => texts[each].keys.size)
+      else panic("most of the letters have each stretch")
     source = texts[letter]
     range = stretch.words_among(source.keys.size)
-    shared = if i == 0 { 0 } else { overlap(passages[i - 1], passage, texts) }
+    shared = if i == 0 { 0 } else { overlap(stretches[i - 1], common, texts) }
     if shared > 0 {
       // Changing letters at a word that both have keeps the spacing on each side of it.
       text.truncate(last_word_at)
@@ -67,7 +67,7 @@ fn written_out(passages: [Passage], texts: [Words]) -> Text {
 }
 
 // The most words that are both the end of `first` and the start of `second` in any one letter.
-fn overlap(first: Passage, second: Passage, texts: [Words]) -> Size {
+fn overlap(first: CommonStretch, second: CommonStretch, texts: [Words]) -> Size {
   var most: Size = 0
   for (letter, earlier) in first.copies() {
     if second.starts[letter] is some(start) and start > earlier.start {
@@ -111,14 +111,14 @@ fn majority_runs(run_lists: [List<Run>]) -> Map<Run, Int> {
 
 // A sentence is the writer's own if most of its words are, and there are enough of them for a run.
 fn runs_outside_own_sentences(text: Words, common: Map<Run, Int>) -> Ballot {
-  in_order = runs.in_order(text.keys)
+  letter_runs = runs.in_order(text.keys)
   var is_own = List.filled(text.keys.size, true)
-  for stretch in without_quotations(in_order, common) {
+  for stretch in campaign_stretches(letter_runs, common) {
     range = stretch.words_among(text.keys.size)
     for i in range.start..range.end { is_own[i] = false }
   }
 
-  var outside = in_order.map(run => some(run)), start: Size = 0
+  var outside = letter_runs.map(run => some(run)), start: Size = 0
   for end in 1..=text.keys.size {
     if end < text.keys.size and not text.ends_sentence(end - 1) { continue }
     own = is_own[start..end].count(each => each)
@@ -134,16 +134,16 @@ fn runs_outside_own_sentences(text: Words, common: Map<Run, Int>) -> Ballot {
 
 // Returns the stretches of common runs, in order. A personal question often borrows a phrase from
 // the campaign, so this leaves out a stretch if longer ones already have all of its runs.
-fn without_quotations(in_order: [Run], common: Map<Run, Int>) -> List<Stretch> {
+fn campaign_stretches(letter_runs: [Run], common: Map<Run, Int>) -> List<Stretch> {
   var stretches = List<Stretch>(), start: Size = 0
-  for chunk in in_order.chunks_by(run => common.has(run)) {
+  for chunk in letter_runs.chunks_by(run => common.has(run)) {
     if common.has(chunk[0]) { stretches.push(Stretch { start, end: start + chunk.size }) }
     start += chunk.size
   }
 
   var kept = List<Stretch>(), unused = copy common
   for stretch in stretches.sorted_by(each => each.start - each.end) {
-    its_runs = in_order[stretch.start..stretch.end]
+    its_runs = letter_runs[stretch.start..stretch.end]
     if its_runs.all(run => unused[run] <= 0) { continue }
     kept.push(stretch)
     for run in its_runs { unused[run] -= 1 }

@@ -28,7 +28,7 @@ pub fn in_order(words: [Text]) -> List<Run> {
   })
 }
 
-// The positions of some consecutive runs.
+// The positions of some consecutive runs. A stretch is counted in runs, and a passage in words.
 pub data Stretch { start: Size, end: Size }
 
 // The words that those runs have.
