@@ -1,9 +1,7 @@
 // Finds the stretches of runs that more than half of some letters have.
+import ./ballots { Ballot }
 import ./runs { Run, Stretch }
 import ./suffixes
-
-// A letter's runs in order, with none for each that has no say.
-pub type Ballot = List<Run?>
 
 // A stretch of `size` runs, and where it starts in each letter that has it whole.
 pub data CommonStretch { size: Size, starts: List<Size?> }

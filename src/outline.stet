@@ -1,14 +1,14 @@
 // Chooses the stretches of a campaign's text, and puts them in order.
-import ./majority { Ballot, CommonStretch }
+import ./ballots { Ballot }
+import ./majority { CommonStretch }
 import ./runs { Run, run_length }
 
 // `places` says about where the stretch is in each letter, even in one that has only part of it.
 data Located { stretch: CommonStretch, places: List<Int?> }
 
-// Returns the stretches that most of the letters have. One may overlap the next.
-pub fn of(ballots: [Ballot]) -> List<CommonStretch> {
-  stretches = without_covered(ballots, majority.longest_stretches(ballots))
-  arranged(ballots.size, located(ballots, stretches))
+// Returns those of the stretches that the text needs, in its order. One may overlap the next.
+pub fn of(ballots: [Ballot], stretches: [CommonStretch]) -> List<CommonStretch> {
+  arranged(ballots.size, located(ballots, without_covered(ballots, stretches)))
 }
 
 // Leaves out a stretch if longer ones have all of its words, in half of the letters that have it.

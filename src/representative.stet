@@ -1,10 +1,16 @@
 // Works out a campaign's representative text from some of its letters.
 //
 // It can't simply be the first letter. If that had a personal question, the question would pass
-// for part of the campaign, and would never be reviewed.
-import ./majority { Ballot, CommonStretch }
+// for part of the campaign, and would never be reviewed. So the letters vote, in four steps:
+//
+// 1. ballots.stet turns each letter into its runs of words, and strikes out any that have no say.
+// 2. majority.stet finds the longest stretches of runs that more than half of the ballots have.
+// 3. outline.stet drops the stretches that longer ones cover, and puts the rest in order.
+// 4. `written_out` turns those back into words, as one of the letters wrote them.
+import ./ballots
+import ./majority { CommonStretch }
 import ./outline
-import ./runs { Run, run_length, Stretch }
+import ./runs { Stretch }
 import ./words { Range, Words }
 
 // The representative text is settled once this many writers have had a say in it.
@@ -36,10 +42,16 @@ pub fn consensus(letters: [Text]) -> Consensus? {
   texts = letters.map(letter => Words(letter))
 
   // A lone letter is the text just as it was written, as it is when it begins a campaign.
-  text = if letters is [only] { only } else { written_out(outline.of(ballots(texts)), texts) }
+  text = if letters is [only] { only } else { voted_text(texts) }
   text_runs = runs.of(Words(text).keys)
   is_close = texts.map(each => runs.closeness(runs.of(each.keys), text_runs) is not none)
   Consensus { text, is_close }
+}
+
+fn voted_text(texts: [Words]) -> Text {
+  votes = ballots.of(texts, is_full_panel: texts.size >= panel_size)
+  common = majority.longest_stretches(votes)
+  written_out(outline.of(votes, common), texts)
 }
 
 // Joins the stretches' words, each as the shortest letter that has them wrote them.
@@ -78,76 +90,4 @@ fn overlap(first: CommonStretch, second: CommonStretch, texts: [Words]) -> Size 
   }
 
   most
-}
-
-// Most of a few writers may use a phrase by chance, such as "I would like to know". If most of a
-// full panel do, the campaign has prompted it.
-fn ballots(texts: [Words]) -> List<Ballot> {
-  run_lists = texts.map(text => runs.in_order(text.keys))
-  if texts.size >= panel_size { return run_lists.map(list => list.map(run => some(run))) }
-
-  common = majority_runs(run_lists)
-  texts.map(text => runs_outside_own_sentences(text, common))
-}
-
-// The runs that more than half of the letters have, each with how many times they have it.
-fn majority_runs(run_lists: [List<Run>]) -> Map<Run, Int> {
-  var votes = Map<(Run, Int), Int>()  // How many letters have each run at least so many times.
-  for list in run_lists {
-    var seen = Map<Run, Int>()
-    for run in list {
-      seen.increment(run)
-      votes.increment((run, seen[run]))
-    }
-  }
-
-  var times = Map<Run, Int>()
-  for (run, _), count in votes {
-    if 2 * count > run_lists.size { times.increment(run) }
-  }
-
-  times
-}
-
-// A sentence is the writer's own if most of its words are, and there are enough of them for a run.
-fn runs_outside_own_sentences(text: Words, common: Map<Run, Int>) -> Ballot {
-  letter_runs = runs.in_order(text.keys)
-  var is_own = List.filled(text.keys.size, true)
-  for stretch in campaign_stretches(letter_runs, common) {
-    range = stretch.words_among(text.keys.size)
-    for i in range.start..range.end { is_own[i] = false }
-  }
-
-  var outside = letter_runs.map(run => some(run)), start: Size = 0
-  for end in 1..=text.keys.size {
-    if end < text.keys.size and not text.ends_sentence(end - 1) { continue }
-    own = is_own[start..end].count(each => each)
-    if 2 * own > end - start and own >= run_length {
-      outside[start..end + run_length - 1].fill(none)
-    }
-
-    start = end
-  }
-
-  outside
-}
-
-// Returns the stretches of common runs, in order. A personal question often borrows a phrase from
-// the campaign, so this leaves out a stretch if longer ones already have all of its runs.
-fn campaign_stretches(letter_runs: [Run], common: Map<Run, Int>) -> List<Stretch> {
-  var stretches = List<Stretch>(), start: Size = 0
-  for chunk in letter_runs.chunks_by(run => common.has(run)) {
-    if common.has(chunk[0]) { stretches.push(Stretch { start, end: start + chunk.size }) }
-    start += chunk.size
-  }
-
-  var kept = List<Stretch>(), unused = copy common
-  for stretch in stretches.sorted_by(each => each.start - each.end) {
-    its_runs = letter_runs[stretch.start..stretch.end]
-    if its_runs.all(run => unused[run] <= 0) { continue }
-    kept.push(stretch)
-    for run in its_runs { unused[run] -= 1 }
-  }
-
-  kept.sorted_by(each => each.start)
 }
