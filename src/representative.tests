@@ -1,31 +1,30 @@
 import ./passages
 import ./samples { ferry, numbered, parks, pension, visa }
 
-// The letters' consensus, or none unless each of them is a close match for that.
-fn common_text(letters: [Text]) -> Text? {
-  Consensus { text, is_close } = try consensus(letters)
-  if is_close.has(false) { none } else { text }
+// The letters' consensus is this text, and each of them is a close match for it.
+fn expect_text(letters: [Text], text: Str) {
+  expect consensus(letters) == Consensus { text, is_close: List.filled(letters.size, true) }
 }
 
 test "a personal addition is left out, even if it came first" {
-  expect common_text(["{ferry} {pension}", ferry]) == ferry
-  expect common_text(["{pension} {ferry}", "{ferry} {visa}"]) == ferry
+  expect_text(["{ferry} {pension}", ferry], ferry)
+  expect_text(["{pension} {ferry}", "{ferry} {visa}"], ferry)
 }
 
 test "it's left out of the middle too, when every letter has one there" {
   letters = [pension, visa].map(addition => ferry.replace("Please", "{addition} Please"))
-  expect common_text(letters) == ferry
+  expect_text(letters, ferry)
 }
 
 test "most of the letters decide, and a tie leaves a passage out" {
   edited = ferry.replace("winter", "January")
-  expect common_text([edited, ferry, ferry]) == ferry
-  expect common_text([edited, ferry]) == ferry.replace("winter\n", "")
+  expect_text([edited, ferry, ferry], ferry)
+  expect_text([edited, ferry], ferry.replace("winter\n", ""))
 }
 
 test "signatures are left out" {
   letters = ["Ann Lee", "Bo Roy", "Cy Fox"].map(name => "{ferry}\nSincerely, {name}")
-  expect common_text(letters) == "{ferry}\nSincerely,"
+  expect_text(letters, "{ferry}\nSincerely,")
 }
 
 test "what one writer quotes from the campaign isn't added to it again" {
@@ -37,14 +36,14 @@ test "what one writer quotes from the campaign isn't added to it again" {
     ferry.replace("Please", "Who will visit our elders? Please"),
     "{ferry} {ferry}",
   ] {
-    expect common_text([letter, longer]) == ferry
+    expect_text([letter, longer], ferry)
   }
 }
 
 test "a passage that the campaign itself repeats is kept" {
   refrain = "Keep the ferry running, and keep our island alive."
   letters = ["Ann Lee", "Bo Roy"].map(name => "{refrain} {ferry} {name}. {refrain} {name}")
-  expect common_text(letters) == "{refrain} {ferry} {refrain}"
+  expect_text(letters, "{refrain} {ferry} {refrain}")
 }
 
 type Position = Size where it <= 60
@@ -52,7 +51,7 @@ type Length = Size where it <= 6
 type Piece = own | quote(Position, Length)
 type Pieces = List<Piece> where it.size <= 4
 
-// The other writer adds more, so the one who quotes is the typical writer.
+// The other writer adds more, so the text is written as in the letter that quotes.
 fn counts_in_full(pieces: [Piece], at: Position, other_at: Position) -> Bool {
   body = List.filled_by(60, i => "c{i}")
   addition = pieces.flat_map(piece => match piece {
@@ -62,7 +61,8 @@ fn counts_in_full(pieces: [Piece], at: Position, other_at: Position) -> Bool {
 
   letter = (body[..at] + addition + body[at..]).join(" ")
   other = (body[..other_at] + [numbered("other", 25)] + body[other_at..]).join(" ")
-  text = common_text([letter, other]) else panic("the letters are a close match")
+  Consensus { text, is_close } = consensus([letter, other]) else panic("there are letters")
+  expect not is_close.has(false)
   passages.added_words(Words(text), Words(letter)) >= addition.size
 }
 
@@ -110,8 +110,8 @@ test "no part of a personal question passes for the campaign's, whatever others 
   questions: Questions,
 ) {
   letters = List.filled_by(questions.size, i => questions[i]?.letter(i) else ferry)
-  text = common_text(letters) else panic("the letters are a close match")
-  expect Words(text).keys == Words(ferry).keys
+  Consensus { text, is_close } = consensus(letters) else panic("there are letters")
+  expect not is_close.has(false) and Words(text).keys == Words(ferry).keys
   for i, question in questions {
     if question is some(asked) {
       expect passages.added_words(Words(text), Words(letters[i])) == Words(asked.text(i)).keys.size
@@ -121,7 +121,7 @@ test "no part of a personal question passes for the campaign's, whatever others 
 
 test "a short question doesn't lend its words to a long one" {
   long = "I would like to know why my late husband's pension stopped in May this year."
-  expect common_text(["{ferry} I would like to know more.", "{ferry} {long}"]) == ferry
+  expect_text(["{ferry} I would like to know more.", "{ferry} {long}"], ferry)
 }
 
 test "a form's blanks are left out, and its long prompts are kept once the panel is full" {
@@ -129,14 +129,14 @@ test "a form's blanks are left out, and its long prompts are kept once the panel
     "My name is n{i} and I live in t{i}. {ferry} I care because {numbered("w{i}x", 9)}."
   })
 
-  expect common_text(letters[..2]) == "My name is and I live in {ferry}"
-  expect common_text(letters) == "My name is and I live in {ferry} I care because"
+  expect_text(letters[..2], "My name is and I live in {ferry}")
+  expect_text(letters, "My name is and I live in {ferry} I care because")
 }
 
-test "there's none if it wouldn't be a close match for every letter" {
-  expect common_text([ferry, ferry, parks]) is none
-  expect common_text([ferry, "{ferry} {numbered("a", 200)}"]) is none
-  expect common_text([]) is none
+test "a consensus says which letters aren't a close match for it, and needs at least one letter" {
+  expect consensus([ferry, ferry, parks])?.is_close == [true, true, false]
+  expect consensus([ferry, "{ferry} {numbered("a", 200)}"])?.is_close == [true, false]
+  expect consensus([]) is none
 }
 
 test "letters have a consensus however little they have in common" {
