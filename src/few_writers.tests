@@ -4,7 +4,7 @@ import ./desk { day, Desk, desk_with }
 import ./handouts
 import ./letters { TaskId }
 import ./passages { Difference }
-import ./samples { asking, ferry, has_in_order, keep, numbered, pension, visa }
+import ./samples { asking, clinic, ferry, has_in_order, keep, numbered, pension, visa }
 import ./state { Handout, Receipt }
 import ./words { Words }
 
@@ -61,6 +61,15 @@ test "a word that one writer changed is left out, and counts as added in every l
   expect handout.representative == keep.replace("winter. ", "")
   expect handout.added_words.values() == [1, 1, 1]
   expect desk.reply(handout) == Receipt { messages: 3, closed: 3, reviews: 0 }
+}
+
+test "an opening question that borrows the campaign's words takes none from the text" {
+  var desk = Desk {}
+  desk.submit_copies(4, keep)
+  _ = desk.submit("zoe", "{clinic} {keep}")
+  handout = desk.collect("dana")
+  expect handout.representative == keep and handout.added_words.values() == [0, 0, 0, 0, 12]
+  expect desk.reply(handout, review_over: 0) == Receipt { messages: 5, closed: 4, reviews: 1 }
 }
 
 test "a handout that's already out keeps its text and counts" {

@@ -1,4 +1,6 @@
-import ./samples { ferry, numbered, pension, visa }
+import ./desk { Desk }
+import ./samples { clinic, ferry, keep, numbered, pension, visa }
+import ./state { Receipt }
 
 fn marks(original: Str, letter: Str) -> List<Text> {
   differences(Words(original), Words(letter)).map(each => "-{each.omitted} +{each.added}")
@@ -62,4 +64,66 @@ test "the differences turn one text into the other, and no new word goes uncount
   expect "{rebuilt}{original[at..]}".words().list() == letter.words().list()
   expect count(original, letter) == added
   expect added >= b.count(word => not a.has(word))
+}
+
+// ## Additions that borrow the campaign's words
+
+test "an opening question is marked in one piece, and nothing is marked as omitted" {
+  var desk = Desk {}
+  desk.submit_copies(6, keep)
+  _ = desk.submit("zoe", "{clinic} {keep}")
+  handout = desk.collect("dana")
+  expect handout.added_words["zoe"] == 12
+  expect desk.differences(handout, "zoe") == [Difference { at: 0, omitted: "", added: clinic }]
+  expect desk.reply(handout) == Receipt { messages: 7, closed: 7, reviews: 0 }
+}
+
+test "it's in one piece in a signed copy too, even if it quotes the opening words" {
+  asked = each(clinic, "Will you please keep the Gull Island clinic?")
+  expect marks(keep, "{asked} {keep} Ann Lee") == ["- +{asked}", "- +Ann Lee"]
+}
+
+fn expect_only_added(original: [Text], letter: [Text]) {
+  (text, written) = (Words(original.join(" ")), Words(letter.join(" ")))
+  expect added_words(text, written) == letter.size - original.size
+  expect differences(text, written).all(each => each.omitted.is_empty())
+
+  // The other way around, the same words are cut.
+  expect added_words(written, text) == 0
+}
+
+// With so few different words, a passage nearly always borrows from its text.
+type Passage = List<Word> where it.size <= 30
+
+test "one passage counts just its own words, whatever they are and wherever it's put" (
+  before: Passage,
+  passage: Passage,
+  after: Passage,
+) {
+  times = each(1, 200)  // The library's diff takes shortcuts above 500 changes.
+  expect_only_added(
+    (before + after).map(word => Text(word.name)),
+    (before + List.filled(times, passage).flat_map(each => each) + after).map(
+      word => Text(word.name)
+    ),
+  )
+}
+
+// It's three words or more from each end, since fewer between two changes count as added.
+type Place = Size where 3 <= it <= 13
+type Position = Size where it <= 16
+type Length = Size where it <= 5
+type Quotations = List<(Position, Length)> where it.size <= 4
+
+test "so does a question that quotes the campaign, in a copy that's also greeted or signed" (
+  quotations: Quotations,
+  at: Place,
+) {
+  body = List.filled_by(16, i => "c{i}")
+  greeting = List.filled(each(0, 2), Text("hello"))
+  signature = List.filled(each(0, 3), Text("ann"))
+  asked = quotations.flat_map(((start, size)) => body[start..].first_items(size) + ["why"])
+  expect_only_added(body, greeting + body[..at] + asked + body[at..] + signature)
+  expect_only_added(body, greeting + asked + body + signature)
+  expect_only_added(body, greeting + body + asked + signature)
 }

@@ -26,6 +26,9 @@ pub const keep: Text =
 pub const stop: Text = keep.replace("keep", "stop")
 pub const asking: Text = "{keep} {pension}"
 
+// This has 12 words, and borrows some of them from `keep`.
+pub const clinic = "Can you please tell me who will keep the Gull Island clinic?"
+
 // A text of `count` words, none of which is in a text with another prefix.
 pub fn numbered(prefix: Str, count: Size) -> Text {
   List.filled_by(count, i => "{prefix}{i}").join(" ")
