@@ -3,134 +3,26 @@ import json
 import tasks
 import time
 import server/rules
-import server/scenarios { power_loss, start, write_bytes }
+import server/scenarios { write_bytes }
 import ./campaigns
+import ./clients {
+  about, collect, mark_sent, member, queued, reconnect_all, release, reply, reply_over,
+  restart_after_power_loss, send, settings_with, sign_in_all, sign_in_line, split, split_by, status,
+  submit, undated_letter, waiting_messages,
+}
 import ./desk { day, Desk }
 import ./intake { Submission }
 import ./samples { ferry, keep, parks, pension, short_question }
-import ./schedule
 
 with scenarios
 
-const roles: List<(Text, Text)> = [
-  ("mailroom", "mailroom"),
-  ("dana", "drafter"),
-  ("eli", "drafter"),
-]
-
 fn with_server(scenario: fn()) { with_options([], scenario) }
-
-fn settings_with(options: [Str]) -> List<Str> {
-  usual: List<Str> = [
-    "--listen",
-    "127.0.0.1:8090",
-    "MAILROOM_TOKENS=mailroom:the-token-of-mailroom",
-    "DRAFTER_TOKENS=dana:the-token-of-dana,eli:the-token-of-eli",
-  ]
-  usual + options
-}
 
 fn with_options(options: [Str], scenario: fn()) {
   scenarios.run(main, settings: settings_with(options), () => {
     sign_in_all()
     scenario()
   })
-}
-
-// Opens a new connection for each member of the staff, under their name.
-fn sign_in_all() {
-  for (name, role) in roles {
-    expect member(send(name, sign_in_line(role, name)), "name") == name
-  }
-}
-
-// Replaces those connections, as the clients would after a restart.
-fn reconnect_all() {
-  for (name, _) in roles { scenarios.close(name) }
-  sign_in_all()
-}
-
-// Any `options` take the place of those that the server had.
-fn restart_after_power_loss(options: [Str] = []) {
-  power_loss()
-  start(settings_with(options).map(each => Text(each)))
-  reconnect_all()
-}
-
-fn sign_in_line(role: Str, name: Str) -> Text {
-  json.object().put("role", role).put("token", "the-token-of-{name}").finish()
-}
-
-// Sends a request on the named connection, which stays open, and returns the lines that come back.
-fn send(connection: Str, request: Str) -> Text {
-  write_bytes(connection, "{request}\n", 10s).bytes().utf8_lossy().trim_end()
-}
-
-// Returns a member of the first line's object, as JSON or as bare text. It's "null" if missing.
-fn member(response: Str, name: Str) -> Text {
-  document = json.parse(response.cut('\n').0) catch _ { return "" }
-  document.at(name).as_text() else document.at(name).json()
-}
-
-fn undated_letter(reference: Str, writer: Str, text: Str) -> json.Writer {
-  json.object()
-    .put("op", "submit")
-    .put("reference", reference)
-    .put("writer", writer)
-    .put("text", text)
-}
-
-fn submit(reference: Str, text: Str, received: Str = "2020-03-01") -> Text {
-  request = undated_letter(reference, "{reference}@example.org", text).put("received", received)
-  send("mailroom", request.finish())
-}
-
-fn status(reference: Str) -> Text {
-  send("mailroom", json.object().put("op", "status").put("reference", reference).finish())
-}
-
-fn collect(drafter: Str) -> Text { send(drafter, `{"op":"collect"}`) }
-
-// The start of a request about the handout that `collect` returned.
-fn about(brief: Str, op: Str) -> json.Writer {
-  json.object().put("op", op).put("handout", member(brief, "handout"))
-}
-
-fn release(drafter: Str, brief: Str) -> Text { send(drafter, about(brief, "release").finish()) }
-
-fn reply(drafter: Str, brief: Str, text: Str) -> Text {
-  send(drafter, about(brief, "reply").put("text", text).finish())
-}
-
-// `review_over` is that member's JSON.
-fn reply_over(drafter: Str, brief: Str, review_over: Str) -> Text {
-  request = about(brief, "reply").put("text", "It stays.").raw("review_over", review_over)
-  send(drafter, request.finish())
-}
-
-fn split(drafter: Str, brief: Str, letters: List<Text>) -> Text {
-  send(drafter, about(brief, "split").put("letters", letters).finish())
-}
-
-fn split_by(drafter: Str, brief: Str, phrase: Str) -> Text {
-  send(drafter, about(brief, "split").put("phrase", phrase).finish())
-}
-
-fn mark_sent(brief: Str, writer: Str) -> Text {
-  send("mailroom", about(brief, "sent").put("writer", writer).finish())
-}
-
-// Each task's number and how many letters it has, in the order of the queue.
-fn queued() -> List<(Int, Int)> {
-  listing = json.decode<schedule.Listing>(send("mailroom", `{"op":"queue"}`))
-  listing.tasks.map(each => (Int(each.task), Int(each.letters)))
-}
-
-// The writer and the text of each message that's waiting.
-fn waiting_messages() -> List<Text> {
-  lines = send("mailroom", `{"op":"outbox"}`)
-  expect member(lines, "messages") == "{lines.lines().size - 1}"
-  lines.lines()[1..].map(line => "{member(line, "writer")}: {member(line, "text")}")
 }
 
 test "a letter is due 30 days after it was received, and survives a power failure" {
