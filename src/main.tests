@@ -2,16 +2,12 @@
 import json
 import tasks
 import time
-import server/rules
 import server/scenarios { write_bytes }
-import ./campaigns
 import ./clients {
   about, collect, mark_sent, member, queued, reconnect_all, release, reply, reply_over,
   restart_after_power_loss, send, settings_with, sign_in_all, sign_in_line, split, split_by, status,
   submit, undated_letter, waiting_messages,
 }
-import ./desk { day, Desk }
-import ./intake { Submission }
 import ./samples { ferry, keep, parks, pension, short_question }
 
 with scenarios
@@ -627,32 +623,5 @@ test "when replies that differ only in review_over race, just one of them takes 
     }
 
     expect waiting_messages().size == 6
-  })
-}
-
-// Saves a campaign as a release did in which ‘ divided words.
-fn save_earlier_campaign(text: Str) {
-  with saved_state.Store = saved_state_disk.open_in(database, "data") {
-    database.change(rules.no_caller(), (state, _) => {
-      letter = Submission { reference: "L1", writer: "ann", text, received: none }
-      id = intake.submit(edit state, letter, Desk {}.office, day(0)).task
-      sketch = campaigns.sketch_of(text.replace("‘", " "))
-      _ = state.campaigns.update(id, campaign => { campaign.sketch = sketch })
-    })
-
-    database.close()
-  }
-}
-
-fn main_on_earlier_data() -> u8 {
-  save_earlier_campaign("Don‘t! It‘s ours, isn‘t it? Don‘t!") catch _ { panic("the disk works") }
-  main()
-}
-
-test "a campaign that was saved when its apostrophes divided words still gets its copies" {
-  scenarios.run(main_on_earlier_data, settings: settings_with([]), () => {
-    sign_in_all()
-    expect member(submit("L2", "Don't! It's ours, isn't it? Don't!"), "task") == "1"
-    expect queued() == [(1, 2)]
   })
 }

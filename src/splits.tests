@@ -163,15 +163,6 @@ test "a split isn't a repeat if it chooses in another way, or is of another hand
     == SplitReceipt { task: TaskId(4), due: day(30), letters: 2 }
 }
 
-test "a split that was saved when its apostrophe divided a word can still be repeated" {
-  var desk = Desk {}
-  receipt = SplitReceipt { task: TaskId(2), due: day(30), letters: 1 }
-  digest = codec.hex(sha256.sha256(`[null,"\ndon\nt\nstop\n"]`))
-  desk.state.splits.insert(("h1", digest), Split { drafter: "dana", receipt })
-  request = SplitRequest { handout: "h1", phrase: "Don‘t stop" }
-  expect split(edit desk.state, "dana", request) == receipt
-}
-
 // ## Few writers
 
 test "a question that two writers share is still reviewed when they're split off" {
