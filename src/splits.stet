@@ -9,6 +9,8 @@ import ./phrases { Phrase }
 import ./refusal { Refusal }
 import ./schedule
 import ./state { Handout, Split, SplitKey, SplitReceipt, State }
+import ./upgrade
+import ./words
 
 pub data SplitRequest is Json {
   handout: HandoutId,
@@ -17,22 +19,20 @@ pub data SplitRequest is Json {
 } where (letters is none) != (phrase is none), "must have either letters or a phrase"
 
 // Two requests have the same key if one repeats the other. It has a digest because a list of
-// letters may be over half a megabyte. Keys are saved, so this mustn't change between releases.
-fn SplitRequest.key(self) -> SplitKey { @key_with(@phrase.map(text => "2{Phrase(text).key}")) }
-
-// The key that version 1 of the words gave it, when these marks divided them. No new split by a
-// phrase has such a key, because of the "2" above.
-fn SplitRequest.earlier_key(self) -> SplitKey {
-  @key_with(@phrase.map(text => {
-    var divided = copy text
-    for mark in ["‘", "‛", "´", "`", "′", "＇"] { divided = divided.replace(mark, "-") }
-    Phrase(divided).key
-  }))
+// letters may be over half a megabyte. Keys are saved, so a version's key mustn't ever change.
+fn SplitRequest.key(self, words_version: Int) -> SplitKey {
+  references = @letters.map(named => Set.of(named).keys().sorted())
+  phrase = @phrase.map(text => upgrade.saved_phrase(text, words_version))
+  (@handout, codec.hex(sha256.sha256(json.encode((references, phrase)))))
 }
 
-fn SplitRequest.key_with(self, words: Text?) -> SplitKey {
-  references = @letters.map(named => Set.of(named).keys().sorted())
-  (@handout, codec.hex(sha256.sha256(json.encode((references, words)))))
+// The split that this request repeats, if that was saved with an earlier version of the words.
+fn SplitRequest.earlier_split(self, state: State) -> Split? {
+  for version in reverse 1..words.version {
+    if state.splits.get(@key(version)) is some(saved) { return saved }
+  }
+
+  none
 }
 
 // Sending the same split again changes nothing, so a client can safely retry.
@@ -72,8 +72,8 @@ pub fn split(edit state: State, drafter: Str, request: SplitRequest) -> SplitRec
   claim if before.has_true_counts() { state.has_true_counts() }
   claim if before.keeps_reviews_apart() { state.keeps_reviews_apart() }
 
-  key = request.key()
-  saved = state.splits.get(key) else state.splits.get(request.earlier_key())
+  key = request.key(words.version)
+  saved = state.splits.get(key) else request.earlier_split(state)
   if saved is some(earlier) and earlier.drafter == drafter { return earlier.receipt }
 
   (task, handout) = handouts.held_by(state, drafter, request.handout)

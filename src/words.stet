@@ -2,8 +2,7 @@
 // difference to a word.
 import unicode
 
-// Saved sketches are made from words, so raise this whenever a text's keys change. A split's saved
-// key depends on them too.
+// Some saved data is made from words. Before you change any text's keys, read upgrade.stet.
 pub const version = 2
 
 // The positions of a passage's words, from the first to just past the last.
@@ -91,7 +90,7 @@ pub fn Words.ends_sentence(self, index: Size) -> Bool {
 
 fn kind_of(c: Char) -> CharKind {
   if c is 'a'..='z' | 'A'..='Z' | '0'..='9' { return :letter }
-  if c is '\'' | '’' | '‘' | '‛' | 'ʼ' | '´' | '`' | '′' | '＇' { return :silent }
+  if apostrophe_since(c) is not none { return :silent }
   if c.is_space() { return :space }
   if Int(c) < 128 { return :punctuation }
   if unicode.is_default_ignorable(c) { return :silent }
@@ -100,6 +99,15 @@ fn kind_of(c: Char) -> CharKind {
     'L' | 'M' | 'N' => if is_written_without_spaces(c) { :whole_word } else { :letter }
     'Z' => :space
     else => if unicode.category(c) is :other_symbol { :symbol } else { :punctuation }
+  }
+}
+
+// The version from which the character has been an apostrophe, if it's one.
+pub fn apostrophe_since(c: Char) -> Int? {
+  match c {
+    '\'' | '’' | 'ʼ' => 1
+    '‘' | '‛' | '´' | '`' | '′' | '＇' => 2
+    else => none
   }
 }
 
