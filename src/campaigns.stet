@@ -3,14 +3,8 @@
 import ./letters { Body, Reference, TaskId, Writer }
 import ./refusal { Refusal }
 import ./representative { panel_size }
-import ./runs { Run }
+import ./search
 import ./state { Campaign, State }
-import ./words { Words }
-
-// These bound the search. If they hide a match, the letter joins the next closest or begins a
-// bundle.
-const max_campaigns_per_run = 32
-const max_candidates = 8
 
 // Returns the id of the letter's campaign, which is also the id of that campaign's bundle.
 pub fn join_or_begin(
@@ -28,74 +22,13 @@ pub fn join_or_begin(
 
   claim state.task_count >= (old state).task_count
 
-  letter_runs = runs.of(Words(text).keys)
-  for id in close_matches(state, letter_runs) {
+  for id in search.close_matches(state, text) {
     if join(edit state, id, reference, writer, text) { return id }
   }
 
   id = state.new_task_id()
   save(edit state, id, [reference], text)
   id
-}
-
-// The closest comes first, and of two that are as close, the older.
-fn close_matches(state: State, letter_runs: Set<Run>) -> List<TaskId> {
-  var matches = List<(F64, TaskId)>()
-  for id in candidates(state, letter_runs) {
-    campaign_runs = runs.of(Words(state.representative(id)).keys)
-    if runs.closeness(letter_runs, campaign_runs) is some(share) { matches.push((share, id)) }
-  }
-
-  matches.sorted_by(((share, id)) => (-share, id)).map(((_, id)) => id)
-}
-
-// A campaign whose sketch has `hits` of a letter's runs.
-data Candidate { id: TaskId, hits: Int, sketch_size: Size }
-
-fn Candidate.rank(self) -> (F64, TaskId) { (-F64(@hits) / F64(@sketch_size), @id) }
-
-// A match has 30% of a campaign's runs or more, so it very seldom has under an eighth of a sketch.
-fn Candidate.is_likely(self) -> Bool { 8 * @hits >= @sketch_size }
-
-// The campaigns that are worth comparing with a letter in full.
-fn candidates(state: State, letter_runs: Set<Run>) -> Set<TaskId> {
-  by_run = letter_runs.map(run => {
-    // Personal letters that quote a campaign each begin their own, and mustn't crowd it out.
-    largest_first = state.campaigns.all_by(it => it.run).under(run).reversed()
-    largest_first.limit(max_campaigns_per_run).keys()
-  })
-
-  var hits = Map<TaskId, Int>()
-  for id in by_run.flat_map(ids => ids) { hits.increment(id) }
-  all = Map.of(hits.keys(), id => {
-    (id, Candidate { id, hits: hits[id], sketch_size: sketch_size(state, id) })
-  })
-
-  // Each run has its own places, so letters that share a sign-off only compete with each other.
-  var found = Set<TaskId>(), unlikely = Set<TaskId>()
-  for ids in by_run {
-    for id in best_of(ids, all) {
-      if all[id].is_likely() { found.add(id) } else { unlikely.add(id) }
-    }
-  }
-
-  found.extend(best_of(unlikely.keys(), all))
-
-  // Campaigns that were split from one may differ by a word, which their sketches seldom show.
-  for id, each in all {
-    if each.is_likely() and state.split_texts.has(id) { found.add(id) }
-  }
-
-  found
-}
-
-fn best_of(ids: [TaskId], all: Map<TaskId, Candidate>) -> List<TaskId> {
-  copy ids.sorted_by(id => all[id].rank()).first_items(max_candidates)
-}
-
-fn sketch_size(state: State, id: TaskId) -> Size {
-  state.campaigns.read(id, campaign => campaign.sketch.size)
-    else panic("the id came from this table's index")
 }
 
 // Returns false if the letter and the campaign's panel have too little in common.
@@ -159,8 +92,6 @@ fn text_of(state: State, panel: [Reference]) -> Text {
 }
 
 fn save(edit state: State, id: TaskId, panel: List<Reference>, text: Str) {
-  state.campaigns.put(id, Campaign { panel, sketch: sketch_of(text) })
+  state.campaigns.put(id, Campaign { panel, sketch: search.sketch_of(text) })
   state.representatives.put(id, text)
 }
-
-pub fn sketch_of(text: Str) -> List<Run> { runs.sketch(runs.of(Words(text).keys)) }

@@ -32,7 +32,7 @@ pub fn refined_text(current: Str, letters: [Text]) -> Text? {
 }
 
 fn is_close_match(a: Str, b: Str) -> Bool {
-  runs.closeness(runs.of(Words(a).keys), runs.of(Words(b).keys)) is not none
+  runs.closeness(runs.of_text(a), runs.of_text(b)) is not none
 }
 
 // Finds what more than half of the letters have in common, however little that is, and even if no
@@ -43,7 +43,7 @@ pub fn consensus(letters: [Text]) -> Consensus? {
 
   // A lone letter is the text just as it was written, as it is when it begins a campaign.
   text = if letters is [only] { only } else { voted_text(texts) }
-  text_runs = runs.of(Words(text).keys)
+  text_runs = runs.of_text(text)
   is_close = texts.map(each => runs.closeness(runs.of(each.keys), text_runs) is not none)
   Consensus { text, is_close }
 }

@@ -1,6 +1,6 @@
 // Compares texts by their overlapping runs of words, which are also known as shingles.
 import xxh
-import ./words { Range }
+import ./words { Range, Words }
 
 pub const run_length = 3
 
@@ -37,6 +37,8 @@ pub fn Stretch.words_among(self, word_count: Size) -> Range {
 }
 
 pub fn of(words: [Text]) -> Set<Run> { Set.of(in_order(words)) }
+
+pub fn of_text(text: Str) -> Set<Run> { of(Words(text).keys) }
 
 // Returns none unless the texts are a close match. Otherwise it's the share of all their runs that
 // they have in common. The counts are far too small for two different shares to round to one F64.

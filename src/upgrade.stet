@@ -8,9 +8,9 @@
 //    A new apostrophe only needs a line in `words.apostrophe_since`.
 // 3. Add a campaign and a split, as the last version saved them, to upgrade.tests.
 import server/rules
-import ./campaigns
 import ./letters { TaskId }
 import ./phrases { Phrase }
+import ./search
 import ./state { Campaign, database, State }
 import ./words
 
@@ -38,7 +38,7 @@ fn resketch(edit state: State, ids: [TaskId]) {
 
   for id in ids {
     campaign = state.campaigns.get(id) else panic("a campaign is never removed")
-    sketch = campaigns.sketch_of(state.representative(id))
+    sketch = search.sketch_of(state.representative(id))
     if sketch != campaign.sketch { state.campaigns.put(id, Campaign { ..campaign, sketch }) }
   }
 }

@@ -19,7 +19,7 @@ fn save_earlier_campaign(text: Str) {
     database.change(rules.no_caller(), (state, _) => {
       letter = Submission { reference: "L1", writer: "ann", text, received: none }
       id = intake.submit(edit state, letter, Desk {}.office, day(0)).task
-      sketch = campaigns.sketch_of(text.replace("‘", " "))
+      sketch = search.sketch_of(text.replace("‘", " "))
       _ = state.campaigns.update(id, campaign => { campaign.sketch = sketch })
     })
 
