@@ -1,8 +1,9 @@
-// Decides which campaign a letter belongs to. A letter that's like no other begins its own, since
-// it may be the first of thousands.
+// Keeps each campaign's panel and text, as letters join it or are split off. A letter that's like
+// no other begins its own, since it may be the first of thousands.
 import ./letters { Body, Reference, TaskId, Writer }
+import ./panels
 import ./refusal { Refusal }
-import ./representative { panel_size }
+import ./representative
 import ./search
 import ./state { Campaign, State }
 
@@ -38,9 +39,9 @@ fn join(edit state: State, id: TaskId, reference: Reference, writer: Writer, tex
   claim result or identical(state, old state)
 
   panel = state.campaigns.get(id)?.panel else panic("the id came from this table's index")
-  if not has_place_for(state, panel, writer) { return true }
+  if not panels.has_place_for(state, panel, writer) { return true }
 
-  var texts = panel.map(member => Text(state.text(member)))
+  var texts = panels.texts(state, panel)
   texts.push(text)
   common = representative.refined_text(state.representative(id), texts) else return false
   save(edit state, id, panel + [reference], common)
@@ -63,32 +64,18 @@ pub fn divide(edit state: State, id: TaskId, moved: [Reference], left: [Referenc
   claim if fails { identical(state, old state) }
 
   campaign = state.campaigns.get(id) else panic("a bundle has a campaign")
-  old_panel = filled(state, campaign.panel.filter(member => not moved.has(member)), left)
+  old_panel = panels.filled(state, campaign.panel.filter(member => not moved.has(member)), left)
   if old_panel.is_empty() { fail Refusal.cannot_split }
 
-  new_panel = filled(state, [], moved)
+  new_panel = panels.filled(state, [], moved)
   new_id = state.new_task_id()
   save(edit state, id, old_panel, text_of(state, old_panel))
   save(edit state, new_id, new_panel, text_of(state, new_panel))
   new_id
 }
 
-fn filled(state: State, take panel: List<Reference>, waiting: [Reference]) -> List<Reference> {
-  for reference in waiting {
-    if has_place_for(state, panel, state.letter(reference).writer) { panel.push(reference) }
-  }
-
-  panel
-}
-
-// With two votes, a writer could turn their own question into part of the campaign.
-fn has_place_for(state: State, panel: [Reference], writer: Writer) -> Bool {
-  panel.size < panel_size and not panel.any(member => state.letter(member).writer == writer)
-}
-
 fn text_of(state: State, panel: [Reference]) -> Text {
-  texts = panel.map(member => Text(state.text(member)))
-  representative.consensus(texts)?.text else panic("a panel isn't empty")
+  representative.consensus(panels.texts(state, panel))?.text else panic("a panel isn't empty")
 }
 
 fn save(edit state: State, id: TaskId, panel: List<Reference>, text: Str) {

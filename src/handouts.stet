@@ -1,6 +1,7 @@
 // Lends tasks to drafters. A handout records just what its drafter was shown.
 import ./letters { HandoutId, Letter, Reference, TaskId }
 import ./office { HandoutLetters, Office }
+import ./panels
 import ./passages { Shortened }
 import ./refusal { Refusal }
 import ./state { Handout, is_count_of, State }
@@ -9,10 +10,6 @@ import ./words { Words }
 // Other changes wait while a handout's letters are compared, so that has a limit. It's on time and
 // not on size, because a diff of very repetitive texts is some 30 times slower than a usual one.
 const usual_time_limit = 2s
-
-// Up to this many writers, most of a campaign's may be one household that asks the same question.
-// It's low because one writer who cuts a sentence then sends all of the others to review.
-const few_writers = 5
 
 // The text that a handout shows, and how many words each of its letters adds to that.
 data Comparison { representative: Text, added_words: Map<Reference, Int> = Map() }
@@ -184,8 +181,8 @@ fn compare_letters(
   references = most_urgent_references(state, task, max_letters)
 
   // A campaign's writers and their first letters are those on its panel. A review has no campaign.
-  if state.campaigns.get(task) is some(campaign) and campaign.panel.size <= few_writers {
-    var first_texts = campaign.panel.map(reference => Text(state.text(reference)))
+  if state.campaigns.get(task) is some(campaign) and panels.has_few_writers(campaign.panel) {
+    var first_texts = panels.texts(state, campaign.panel)
 
     // A split can leave a few writers with a question that's in all of their letters.
     if state.split_texts.get(task) is some(text) { first_texts.push(text) }

@@ -10,11 +10,9 @@
 import ./ballots
 import ./majority { CommonStretch }
 import ./outline
+import ./panels { panel_size }
 import ./runs { Stretch }
 import ./words { Range, Words }
-
-// The representative text is settled once this many writers have had a say in it.
-pub const panel_size = 15
 
 // `is_close` says whether each of the letters is a close match for the text.
 pub data Consensus { text: Text, is_close: List<Bool> }
