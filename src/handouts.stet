@@ -1,18 +1,9 @@
 // Lends tasks to drafters. A handout records just what its drafter was shown.
+import ./comparisons { Comparison }
 import ./letters { HandoutId, Letter, Reference, TaskId }
-import ./office { HandoutLetters, Office }
-import ./panels
-import ./passages { Shortened }
+import ./office { Office }
 import ./refusal { Refusal }
-import ./state { Handout, is_count_of, State }
-import ./words { Words }
-
-// Other changes wait while a handout's letters are compared, so that has a limit. It's on time and
-// not on size, because a diff of very repetitive texts is some 30 times slower than a usual one.
-const usual_time_limit = 2s
-
-// The text that a handout shows, and how many words each of its letters adds to that.
-data Comparison { representative: Text, added_words: Map<Reference, Int> = Map() }
+import ./state { Handout, State }
 
 // Hands out the most urgent task that nobody holds. A drafter who already has one gets it again
 // with a new lease, so a client can safely retry.
@@ -22,7 +13,7 @@ pub fn collect(
   office: Office,
   now: Moment,
   new_id: HandoutId,
-  time_limit: Duration = usual_time_limit,
+  time_limit: Duration = comparisons.usual_time_limit,
 ) -> (TaskId, Handout) {
   spec before = old state
 
@@ -87,7 +78,7 @@ pub fn collect(
 
   task = most_urgent_free_task(state, now) else fail Refusal.no_work
   Comparison { representative, added_words } =
-    compare_letters(state, task, office.handout_letters, time_limit)
+    comparisons.compare_letters(state, task, office.handout_letters, time_limit)
   handout = Handout {
     id: new_id,
     drafter,
@@ -147,135 +138,7 @@ fn most_urgent_free_task(state: State, now: Moment) -> TaskId? {
   }
 }
 
-// A review is marked against the text that its letter's first reply answered.
-fn representative_of(state: State, task: TaskId) -> Text {
-  letter = state.most_urgent_letter(task) else panic("a stored task has an open letter")
-  if letter.stage is :in_review(id) {
-    state.reply(id).representative
-  } else {
-    state.representative(task)
-  }
-}
-
-// Compares as many of the task's letters as fit in a handout, most urgent first.
-fn compare_letters(
-  state: State,
-  task: TaskId,
-  max_letters: HandoutLetters,
-  time_limit: Duration,
-) -> Comparison {
-  claim state.are_open_in(task, result.added_words)
-  claim result.has_true_counts(state)
-
-  // It has the task's most urgent letter, however few it has room or time for.
-  claim every other: Reference {
-    if state.letters.row(other) is some(letter) and letter.is_open_in(task) {
-      any reference, _ in result.added_words {
-        state.letters.row(reference) is some(lent) and lent.due <= letter.due
-      }
-    }
-  }
-
-  deadline = Clock.monotonic() + time_limit
-  representative = representative_of(state, task)
-  references = most_urgent_references(state, task, max_letters)
-
-  // A campaign's writers and their first letters are those on its panel. A review has no campaign.
-  if state.campaigns.get(task) is some(campaign) and panels.has_few_writers(campaign.panel) {
-    var first_texts = panels.texts(state, campaign.panel)
-
-    // A split can leave a few writers with a question that's in all of their letters.
-    if state.split_texts.get(task) is some(text) { first_texts.push(text) }
-    return compare_with_shortened(state, representative, first_texts, references, deadline)
-  }
-
-  var comparison = Comparison { representative }
-  comparison.count(state, references, deadline)
-  comparison
-}
-
-// The text is shortened by `first_texts`, and by just those of `references` that are counted.
-//
-// One more letter can shorten it again, which spoils every count so far. So this takes letters in
-// rounds that double in size, and when time runs out it returns the last round that it finished.
-fn compare_with_shortened(
-  state: State,
-  representative: Text,
-  first_texts: [Text],
-  references: [Reference],
-  deadline: MonotonicTime,
-) -> Comparison {
-  claim result.has_true_counts(state)
-  claim every reference, _ in result.added_words { references.has(reference) }
-  claim references.is_empty() or result.added_words.has(references[0])
-
-  var shortened = Shortened(representative)
-  for text in first_texts { shortened.drop_omitted(Words(text)) }
-
-  var finished = Comparison { representative }, start: Size = 0
-  while start < references.size {
-    invariant if start == 0 {
-      finished.added_words.is_empty()
-    } else {
-      finished.added_words.has(references[0])
-    }
-
-    end = min(2 * start + 1, references.size)
-    for reference in references[start..end] {
-      if start > 0 and Clock.monotonic() >= deadline { return finished }
-      shortened.drop_omitted(Words(state.text(reference)))
-    }
-
-    text = shortened.text()
-    var round = if text == finished.representative {
-      finished
-    } else {
-      Comparison { representative: text }
-    }
-
-    round.count(state, references[round.added_words.size..end], deadline)
-    if round.added_words.size < end { break }
-    (finished, start) = (round, end)
-  }
-
-  finished
-}
-
-// Adds the counts of these letters until the deadline, and of the first one even after it.
-fn Comparison.count(edit self, state: State, references: [Reference], deadline: MonotonicTime) {
-  claim if (old self).has_true_counts(state) { @has_true_counts(state) }
-  claim every each, _ in @added_words { (old @added_words).has(each) or references.has(each) }
-  claim every each, _ in old @added_words { @added_words.has(each) }
-  claim references.is_empty() or @added_words.has(references[0])
-
-  original = Words(@representative)
-  for reference in references {
-    @added_words[reference] = passages.added_words(original, Words(state.text(reference)))
-    if Clock.monotonic() >= deadline { break }
-  }
-}
-
-fn most_urgent_references(state: State, task: TaskId, limit: HandoutLetters) -> List<Reference> {
-  claim every each in result {
-    state.letters.row(each) is some(letter) and letter.is_open_in(task)
-  }
-
-  claim every other: Reference {
-    if state.letters.row(other) is some(letter) and letter.is_open_in(task) {
-      result.size > 0 and state.letters.row(result[0]) is some(first) and first.due <= letter.due
-    }
-  }
-
-  state.letters.all_by(it => it.open).under(task).limit(limit).keys()
-}
-
 // ## Terms for the claims
-
-spec fn Comparison.has_true_counts(self, state: State) -> Bool {
-  every reference, added in @added_words {
-    state.texts.row(reference) is some(text) and is_count_of(@representative, text, added)
-  }
-}
 
 spec fn is_renewal(before: State, task: TaskId, handout: Handout) -> Bool {
   before.handouts.row(task) is some(earlier)
