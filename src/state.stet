@@ -1,5 +1,5 @@
 // The stored data, and the rules that every change to it has to follow.
-part invariants
+part checks, invariants
 
 import json { Json }
 import time
@@ -112,117 +112,48 @@ pub const database = saved_state.Database<State>.new()
 pub fn State.new() -> State { State {} }
 
 pub State is saved_state.Stored {
-  // This runs after every change, and nothing is saved if a rule is broken.
   fn rules(before: State, after: State, edit tx: saved_state.Tx) {
-    dates_are_fixed = after.letters.all_changes(before.letters, (_, was, now) => {
-      was is none or now?.due == was?.due
-    })
-
-    kept_dates =
-      tx.keeps_rule("a letter is never removed, and its due date never changes", dates_are_fixed)
+    // **Checked and proved.** A check runs after every change, and nothing is saved if it fails.
+    kept_dates = tx.keeps_rule(
+      "a letter is never removed, and its due date never changes",
+      dates_are_fixed(before, after),
+    )
     proved require kept_dates
 
-    tasks_are_on_time = after.tasks.all_changes(before.tasks, (id, _, _) => after.is_on_time(id))
-      and after.letters.all_changes(before.letters, (_, was, now) => {
-        (was is not some(earlier) or after.is_on_time(earlier.task))
-          and (now is not some(later) or after.is_on_time(later.task))
-      })
+    // **Checked.** These are in checks.stet, with the one above.
+    tx.guard_rule("a task is due with its earliest open letter", tasks_are_on_time(before, after))
+    tx.guard_rule(
+      "a letter changes only when a handout that has it is answered or split",
+      only_lent_letters_change(before, after),
+    )
+    tx.guard_rule(
+      "a letter that's above the threshold goes to review",
+      additions_are_reviewed(before, after),
+    )
+    tx.guard_rule(
+      "a handout is only renewed, split, or replaced after its lease",
+      handouts_are_fixed(before, after, tx.now),
+    )
 
-    tx.guard_rule("a task is due with its earliest open letter", tasks_are_on_time)
-
-    // No letter waits in a task that's due after it, whichever request made the change.
+    // **Proved** of every request, and never run. These are in invariants.stet.
     if not tx.skips_proof {
+      // As `tasks_are_on_time` checks, a task is due no later than its letters, and no sooner.
       proved require if before.delays_no_letter() { after.delays_no_letter() }
       proved require if before.hurries_no_task() and before.has_true_counts() {
         after.hurries_no_task()
       }
-    }
 
-    only_lent_change = after.letters.all_changes(before.letters, (reference, was, _) => {
-      was is not some(letter)
-        or is_answered(before, after, reference, letter)
-        or is_split_off(before, after, reference, letter)
-    })
-
-    tx.guard_rule(
-      "a letter changes only when a handout that has it is answered or split",
-      only_lent_change,
-    )
-
-    additions_are_reviewed = after.letters.all_changes(before.letters, (reference, was, now) => {
-      was is not some(letter)
-        or not before.needs_review(reference, letter)
-        or now?.stage is some(:in_review(_))
-        or is_split_off(before, after, reference, letter)  // Its next handout counts it again.
-    })
-
-    tx.guard_rule("a letter that's above the threshold goes to review", additions_are_reviewed)
-
-    // That rule trusts the handout's counts. These tie them to the letters' texts, and give each
-    // review a task of its own.
-    if not tx.skips_proof {
+      // `additions_are_reviewed` trusts the handout's counts. These tie them to the letters' texts,
+      // and give each review a task of its own.
       proved require if before.has_true_counts() { after.has_true_counts() }
       proved require if before.has_true_counts() { skips_no_review(before, after) }
       proved require keeps_letters(before, after)
       proved require if before.keeps_reviews_apart() { after.keeps_reviews_apart() }
-    }
 
-    // No request makes a message for anyone else, or makes one a second time.
-    if not tx.skips_proof {
+      // No request makes a message for anyone else, or makes one a second time.
       proved require sends_only_answers(before, after) and keeps_replies(before, after)
     }
-
-    handouts_are_fixed = after.handouts.all_changes(before.handouts, (task, was, now) => {
-      match (was, now) {
-        (some(first), some(second)) => if first.id == second.id {
-          second == Handout { ..first, expires: second.expires }
-            or second == after.without_moved(task, first)
-        } else {
-          first.expires <= tx.now
-        }
-        else => true
-      }
-    })
-
-    tx.guard_rule(
-      "a handout is only renewed, split, or replaced after its lease",
-      handouts_are_fixed,
-    )
   }
-}
-
-// Whether the letter was in a handout, and this change left a message about that for its writer.
-fn is_answered(before: State, after: State, reference: Reference, letter: Letter) -> Bool {
-  before.handouts.read(letter.task, handout => {
-    handout.added_words.has(reference) and after.outbox.has((handout.id, letter.writer))
-  }) == true
-}
-
-// Whether the letter left its handout for a new bundle, and is otherwise as it was.
-fn is_split_off(before: State, after: State, reference: Reference, letter: Letter) -> Bool {
-  moved = after.letters.get(reference) else return false
-  letter.stage is :bundled
-    and moved == Letter { ..letter, task: moved.task }
-    and Int(moved.task) > before.task_count
-    and before.is_lent(letter.task, reference)
-    and not after.is_lent(letter.task, reference)
-}
-
-fn State.is_lent(self, task: TaskId, reference: Reference) -> Bool {
-  @handouts.read(task, handout => handout.added_words.has(reference)) == true
-}
-
-// The handout, with just those of its letters that are still in its task.
-fn State.without_moved(self, task: TaskId, handout: Handout) -> Handout {
-  left = handout.added_words.filter((reference, _) => @letters.get(reference)?.task == task)
-  Handout { ..handout, added_words: left }
-}
-
-fn State.needs_review(self, reference: Reference, letter: Letter) -> Bool {
-  letter.stage is :bundled
-    and @handouts.read(letter.task, handout => {
-      handout.added_words.get(reference) is some(added) and added > handout.threshold
-    }) == true
 }
 
 // ## Lookups by a key that was itself stored
@@ -267,8 +198,4 @@ pub fn State.most_urgent_letter(self, id: TaskId) -> Letter? {
 
   most_urgent = try @letters.all_by(it => it.open).under(id).limit(1).keys().first()
   @letters.get(most_urgent)
-}
-
-fn State.is_on_time(self, id: TaskId) -> Bool {
-  @tasks.get(id)?.due == @most_urgent_letter(id)?.due
 }
