@@ -80,9 +80,5 @@ fn best_of(ids: [TaskId], all: Map<TaskId, Candidate>) -> List<TaskId> {
 
 // Campaigns that were split from one may differ by a word, which their sketches seldom show.
 fn likely_from_splits(state: State, all: Map<TaskId, Candidate>) -> List<TaskId> {
-  all.filter_map((id, each) => if each.is_likely() and state.split_texts.has(id) {
-    id
-  } else {
-    none
-  })
+  all.keys().filter(id => all[id].is_likely() and state.split_texts.has(id))
 }
